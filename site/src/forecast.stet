@@ -1,0 +1,70 @@
+// Estimates what a yawn might do, by trying it many times. This file is given only the choir as it
+// shows, and has rolls of its own, so it can neither reveal the real rolls nor use them up.
+import random
+import ./chain { spread }
+import ./choir { Choir, Face, Faces, Seat, seat_count }
+import ./scoring
+
+pub const trial_count = 600
+
+// Choir numbers are positive, so no concert has this seed.
+const trial_seed = -1
+
+// The trials are always the same, so the shading doesn't flicker.
+const trials: List<Faces> = roll_trials()
+
+// In each set of six trials, every die rolls every number once. That takes the noise out of the
+// first roll, which matters most.
+fn roll_trials() -> List<Faces> {
+  var rng = random.new(trial_seed)
+  var rolled = List<Faces>.filled(trial_count, [1; seat_count])
+  for start in 0..trial_count by 6 {
+    for seat in 0..seat_count {
+      var faces: List<Face> = [1, 2, 3, 4, 5, 6]
+      rng.shuffle(edit faces)
+      for offset, face in faces { rolled[start + offset][seat] = face }
+    }
+  }
+
+  rolled
+}
+
+pub data Forecast {
+  first: Seat,
+  trials: Int,
+  // For each seat, in how many trials it rerolled.
+  rerolls: [Int; seat_count],
+  // For each number that the first die may roll, the change in score, added up over its trials.
+  changes: [Int; 6],
+}
+
+// Tries a yawn from `first`. Fewer sets of six trials give a quicker and rougher answer.
+pub fn estimate(choir: Choir, first: Seat, sets: Int = trial_count / 6) -> Forecast {
+  proved require not choir.has_mint[first]
+  require 1 <= sets <= trial_count / 6
+  claim every seat: Seat {
+    if choir.has_mint[seat] { result.rerolls[seat] == 0 }
+  }
+
+  score = scoring.total(choir.faces)
+  var rerolls = [0; seat_count], changes = [0; 6]
+  for rolls in trials[..sets * 6] {
+    chain = spread(choir, first, rolls)
+    for link in chain.links { rerolls[link.seat] += 1 }
+    changes[rolls[first] - 1] += scoring.total(chain.after().faces) - score
+  }
+
+  Forecast { first, trials: sets * 6, rerolls, changes }
+}
+
+// The chance that a die rerolls, as a percentage. It's 0 only if that happened in no trial.
+pub fn Forecast.risk(self, seat: Seat) -> Int {
+  if @rerolls[seat] == 0 { return 0 }
+  max(1, (@rerolls[seat] * 100 + @trials / 2) / @trials)
+}
+
+pub fn Forecast.average_change(self) -> F64 { F64(@changes.sum()) / F64(@trials) }
+
+pub fn Forecast.average_change_on(self, rolled: Face) -> F64 {
+  F64(@changes[rolled - 1] * 6) / F64(@trials)
+}
