@@ -20,6 +20,7 @@ pub fn spread(choir: Choir, first: Seat, rolls: Faces) -> Chain {
   proved require not choir.has_mint[first]
   claim result.before == choir and result.links[0].seat == first
   claim every link in result.links { link.rolled == rolls[link.seat] }
+  claim terminates
 
   var links: List<Link> = [Link { seat: first, rolled: rolls[first], source: 0 }]
   var source = 0
@@ -33,7 +34,10 @@ pub fn spread(choir: Choir, first: Seat, rolls: Faces) -> Chain {
     invariant nobody_is_missed(choir, links, source) and is_in_order(links)
     invariant every at in 1..links.size { links[at].source < source }
     invariant links[0].source == 0
+    decreases seat_count - source
 
+    // The yawn dies out because no seat comes up twice.
+    proof pigeonhole_in_range(links, link => Int(link.seat), 0, seat_count)
     caught = catchers(choir, links, links[source])
     links += caught.map(seat => Link { seat, rolled: rolls[seat], source })
     source += 1
