@@ -1,0 +1,47 @@
+.stage {
+  container-type: inline-size;
+  position: relative;
+  padding: 2% 5% 0;
+  border-radius: 64px 64px 12px 12px;
+  background:
+    radial-gradient(90% 60% at 50% 0%, #ffd98a30, transparent),
+    repeating-linear-gradient(90deg, #261a48, #32235c 3%, #261a48 6.25%);
+  box-shadow: inset 0 0 60px #0b0718, 0 0 0 2px #6b5330, 0 20px 60px #0008;
+}
+
+.risers { position: relative; display: grid; grid-template-rows: repeat(4, 1fr); aspect-ratio: 600 / 640 }
+
+.riser {
+  display: grid;
+  grid-template: minmax(0, 130fr) minmax(0, 30fr) / repeat(5, minmax(0, 1fr));
+  min-height: 0;
+}
+
+.row-0 { --section-color: #ff8fa8 }
+.row-1 { --section-color: #ffb95e }
+.row-2 { --section-color: #7fd6a2 }
+.row-3 { --section-color: #84c2ff }
+
+.place { position: relative; display: block; min-height: 0; padding: 0; border-radius: 14px; background: none }
+
+.plaque {
+  grid-column: 1 / -1;
+  display: flex;
+  align-items: center;
+  gap: 2.5cqw;
+  margin: 0 -3.5%;
+  padding: 0 4cqw;
+  border-top: 0.5cqw solid #b9824c;
+  border-radius: 3px 3px 6px 6px;
+  background: linear-gradient(#6a3f22, #45260f);
+  box-shadow: 0 6px 12px #0007;
+  color: #fdf0d8;
+  font-size: max(12px, 2.6cqw);
+  line-height: 1;
+  white-space: nowrap;
+}
+
+.section { color: var(--section-color); font-size: 0.82em; font-weight: 700; letter-spacing: 0.12em; text-transform: uppercase }
+.harmony { margin-left: auto; font-weight: 700 }
+.harmony small { margin-left: 0.3em; color: #e3c9a3; font-size: 0.88em; font-weight: 400 }
+.points { min-width: 1.3em; color: var(--gold); font-size: 1.25em; text-align: right }
