@@ -4,3 +4,4 @@ header { display: flex; align-items: center; gap: 12px; padding: 14px 0 }
 h1 { margin: 0; color: var(--gold); font-size: 2rem; font-style: italic }
 
 main { display: grid; grid-template-columns: clamp(480px, (100dvh - 100px) * 1.02, 700px) 1fr; gap: 24px }
+.wings { display: flex; flex-direction: column; gap: 14px; min-width: 0 }

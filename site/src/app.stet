@@ -1,13 +1,18 @@
-import ./game { Game }
+import ./podium { Podium }
+import ./scoreboard { Scoreboard }
 import ./stage { Stage }
-
-var concert = Game(1)
 
 view Page() {
   <div class="hall dark">
     <header>
       <h1>"Contagious Dice"</h1>
     </header>
-    <main><Stage choir={@concert.choir}/></main>
+    <main>
+      <Stage/>
+      <div class="wings">
+        <Scoreboard/>
+        <Podium/>
+      </div>
+    </main>
   </div>
 }

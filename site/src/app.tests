@@ -1,19 +1,66 @@
-import test_tabs { css, open_tab }
+// Most page tests use choir 1. These are its deal, and what each seat would roll in each yawn:
+//
+//     deal  54435 11364 66654 61311
+//     1     25614 51511 62512 62245
+//     2     33561 34252 13151 45644
+//     3     23562 12532 44511 34634
+//     4     33613 23456 66364 14314
+//     5     62232 12115 14232 55652
+//     6     65523 45354 11265 51661
+import test_tabs { css, open_tab, wait }
+import ./page_helpers { count_in_seats, dice, has_left, narration, score, seat, start_yawn }
 
 with test_tabs
 
-// Choir 1 is dealt 54435 11364 66654 61311.
 test "the stage shows each die, each row's harmony, and who is singing it" {
   tab = open_tab("/")
-  pips = List.filled_by(20, seat => tab.count(css("#seat-{seat} .pip")))
-  expect pips.map(count => "{count}").join("") == "54435113646665461311"
+  expect dice(tab) == "54435 11364 66654 61311"
+  expect count_in_seats(tab, ".note") == "11101 11000 11100 01011"
   expect tab.texts(css(".plaque")) == [
     "Sopranos Two duets two pairs 7",
     "Altos Duet a pair 2",
     "Tenors Trio three alike 10",
     "Basses Trio three alike 10",
   ]
+  expect score(tab) == "29" and has_left(tab, "6 yawns")
+}
 
-  singing = List.filled_by(20, seat => "{tab.count(css("#seat-{seat} .note"))}")
-  expect singing.join("") == "11101110001110001011"
+test "choosing a singer spends nothing, and the button makes them yawn" {
+  tab = open_tab("/")
+  expect tab.is_disabled("Yawn")
+  tab.click(seat(0))
+  tab.click(seat(7))
+  expect has_left(tab, "6 yawns")
+  tab.click("Make Alba yawn")
+  wait(2s)
+  expect dice(tab) == "54435 11564 66654 61311" and has_left(tab, "5 yawns")
+  expect narration(tab) == "Alba rolled a 5, and nobody caught it. You gained 2 points."
+}
+
+test "a chain is shown one die at a time, with nothing given away early" {
+  tab = open_tab("/")
+  start_yawn(tab, 15)
+  expect narration(tab) == "Bruno yawns…" and tab.count(css(".hop")) == 0
+  wait(1s)
+  expect narration(tab) == "Bruno rolls a 6. Theo catches it!"
+  expect count_in_seats(tab, ".drowsy") == "00000 00000 10000 00000"
+  wait(1300ms)
+  expect narration(tab) == "Theo rolls a 6. Tariq catches it!"
+  expect dice(tab) == "54435 11364 66654 61311" and score(tab) == "29"
+  wait(2s)
+  expect dice(tab) == "54435 11364 62654 61311" and score(tab) == "23"
+  expect narration(tab) == "Bruno rolled a 6, and it spread to Theo and Tariq. You lost 6 points."
+  expect [15, 10, 11].map(number => tab.texts(css("#seat-{number} .turn")).join(""))
+    == ["1", "2", "3"]
+  expect tab.attribute(css(".hop:first-child"), "transform") == "translate(60 572) rotate(-90)"
+  expect tab.attribute(css(".hop:last-child"), "transform") == "translate(60 412) rotate(0)"
+}
+
+test "presses during a yawn spend nothing" {
+  tab = open_tab("/")
+  start_yawn(tab, 15)
+  start_yawn(tab, 15)
+  start_yawn(tab, 3)
+  wait(10s)
+  expect has_left(tab, "5 yawns") and tab.is_disabled("Yawn")
 }

@@ -15,6 +15,13 @@ pub fn section(row: Row) -> Str { sections[row] }
 
 pub fn name(seat: Seat) -> Str { names[seat] }
 
+// Lists singers as in "Ada, Theo and Bo".
+pub fn names_of(seats: [Seat]) -> Text {
+  all = seats.map(seat => "{name(seat)}")
+  if all.size < 2 { return all.join("") }
+  "{all[..all.size - 1].join(", ")} and {all[all.size - 1]}"
+}
+
 pub type Hair = bun | bob | curls | bunches | quiff | fringe | bald
 
 pub data Looks { hair: Hair, skin: Literal, hair_color: Literal, has_beard: Bool }

@@ -3,18 +3,27 @@ import ./cast { Hair, Looks }
 import ./choir { Face, Seat }
 import ./die { Die }
 
-pub type Mood = resting | singing
+pub type Mood = resting | singing | drowsy | yawning
 
-pub view Singer(seat: Seat, face: Face, mood: Mood) {
-  <svg class="singer {mood.name}" viewBox="-60 -92 120 130" aria-hidden="true" style.--seat={seat}>
+pub view Singer(seat: Seat, face: Face, mood: Mood, is_scoring: Bool) {
+  <svg
+    class="singer {mood.name}"
+    class.unlit={not is_scoring}
+    viewBox="-60 -92 120 130"
+    aria-hidden="true"
+    style.--seat={seat}
+  >
     <ellipse class="shadow" cy="37" rx="42" ry="5"/>
-    <g class="body"><Die face={face}/></g>
+    <g class="body" key={face}><Die face={face}/></g>
     <path class="collar" d="M-21 -39 q1 13 14 10 q7 -2 7 -6 q0 4 7 6 q13 3 14 -10z"/>
     <g transform="translate(0 -57)">
       <g class="head"><Head looks={cast.looks(seat)} mood={mood}/></g>
     </g>
     if mood == :singing {
       <path class="note" d="M36 -62 v-15 l9 3 v4 l-7 -2 v11 a4.5 3.6 0 1 1 -2 -3z"/>
+    }
+    if mood is :drowsy | :yawning {
+      <text class="snore" x="29" y="-62">"z"<tspan dy="-9">"Z"</tspan></text>
     }
   </svg>
 }
@@ -41,13 +50,17 @@ view Eye(mood: Mood) {
   match mood {
     :resting => <circle class="pupil" r="2.7"/>
     :singing => <path class="line" d="M-4 1 q4 -6 8 0"/>
+    :drowsy => <path class="pupil line" d="M-5 1 l9 -1.5 M-2 1 a2 2 0 0 0 4 -0.7"/>
+    :yawning => <path class="line" d="M-4 -5 l7 3 l-7 2"/>
   }
 }
 
 view Mouth(mood: Mood) {
   match mood {
-    :resting => <path class="line" d="M-4 11 q4 2 8 0"/>
+    :resting => <path class="line lips" d="M-4 11 q4 2 8 0"/>
     :singing => <ellipse class="mouth" cy="12" rx="4.5" ry="5.5"/>
+    :drowsy => <ellipse class="mouth" cy="13" rx="3" ry="2"/>
+    :yawning => <ellipse class="mouth" cy="11" rx="8" ry="9.5"/>
   }
 }
 

@@ -22,7 +22,26 @@
 .row-2 { --section-color: #7fd6a2 }
 .row-3 { --section-color: #84c2ff }
 
-.place { position: relative; display: block; min-height: 0; padding: 0; border-radius: 14px; background: none }
+.place { position: relative; display: block; min-height: 0; padding: 0; border-radius: 14px; background: none; opacity: 1; cursor: default; touch-action: manipulation }
+.open .place { cursor: pointer }
+.open .place:hover { background: #ffffff12 }
+
+.open .place[aria-pressed="true"] {
+  background: linear-gradient(#ffd36e10, #ffd36e58);
+  box-shadow: inset 0 0 0 2px var(--gold);
+}
+
+.turn {
+  position: absolute;
+  right: 9%;
+  bottom: 46%;
+  min-width: 1.55em;
+  border-radius: 1em;
+  background: var(--drowsy);
+  color: #120c26;
+  font: 700 max(11px, 2.4cqw) / 1.55 var(--font-sans);
+  text-align: center;
+}
 
 .plaque {
   grid-column: 1 / -1;
@@ -45,3 +64,9 @@
 .harmony { margin-left: auto; font-weight: 700 }
 .harmony small { margin-left: 0.3em; color: #e3c9a3; font-size: 0.88em; font-weight: 400 }
 .points { min-width: 1.3em; color: var(--gold); font-size: 1.25em; text-align: right }
+
+@media (prefers-reduced-motion: no-preference) {
+  .points, .turn { animation: pop 0.4s ease-out }
+}
+
+@keyframes pop { from { scale: 1.8 } }

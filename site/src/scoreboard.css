@@ -1,0 +1,12 @@
+.scoreboard { display: flex; justify-content: space-between; gap: 12px; margin: 0 }
+dt { margin-bottom: 4px; color: var(--muted-foreground); font-size: 0.72rem; font-weight: 700; letter-spacing: 0.1em; text-transform: uppercase }
+dd { margin: 0 }
+
+.score { min-width: 1.5em; color: var(--gold); font: 700 2.6rem / 36px var(--font-heading) }
+.tokens { display: flex; align-items: center; gap: 3px; height: 36px }
+.tokens svg { width: 26px; transition: opacity 0.4s, scale 0.4s }
+.spent { opacity: 0.18; scale: 0.75 }
+
+.yawn-token circle { fill: var(--drowsy) }
+.yawn-token path { fill: none; stroke: #120c26; stroke-width: 2; stroke-linecap: round }
+.yawn-token ellipse { fill: #120c26 }

@@ -1,0 +1,31 @@
+// Sentences and figures that the page shows.
+import ./cast
+import ./chain { Chain }
+import ./scoring
+
+// Writes a change with its sign, as in "+3", "−2.5" or "±0".
+pub fn signed(change: F64, places: Int = 0) -> Text {
+  size = change.abs().to_fixed(places)
+  if size == 0.0.to_fixed(places) { return "±0" }
+  if change > 0.0 { "+{size}" } else { "−{size}" }
+}
+
+pub fn summary(chain: Chain) -> Text {
+  first = chain.links[0]
+  others = chain.links[1..].map(link => link.seat)
+  spread = if others.is_empty() {
+    "nobody caught it"
+  } else {
+    "it spread to {cast.names_of(others)}"
+  }
+
+  change = scoring.total(chain.after().faces) - scoring.total(chain.before.faces)
+  "{cast.name(first.seat)} rolled a {first.rolled}, and {spread}. {outcome(change)}"
+}
+
+fn outcome(change: Int) -> Text {
+  if change == 0 { return "The score held." }
+  "You {if change > 0 { "gained" } else { "lost" }} {change.abs().with_noun("point", "points")}."
+}
+
+expect [signed(3.0), signed(-2.54, places: 1), signed(-0.04, places: 1)] == ["+3", "−2.5", "±0"]
