@@ -64,3 +64,39 @@ test "presses during a yawn spend nothing" {
   wait(10s)
   expect has_left(tab, "5 yawns") and tab.is_disabled("Yawn")
 }
+
+test "a peppermint stops a chain, and is eaten once there's been a yawn" {
+  tab = open_tab("/")
+  tab.click(seat(11))
+  tab.click("Give a peppermint")
+  expect count_in_seats(tab, ".peppermint") == "00000 00000 01000 00000"
+  expect tab.name_of(seat(11)) == "Tariq, showing 6, with a peppermint"
+  start_yawn(tab, 15)
+  wait(5s)
+  expect narration(tab) == "Bruno rolled a 6, and it spread to Theo. The score held."
+  tab.click(seat(11))
+  expect tab.is_disabled("Peppermint eaten")
+  tab.right_click(seat(11))
+  expect has_left(tab, "2 peppermints")
+}
+
+test "a protected singer can't be made to yawn until the peppermint is taken back" {
+  tab = open_tab("/")
+  tab.right_click(seat(0))
+  start_yawn(tab, 0)
+  expect tab.is_disabled("Make Sasha yawn") and has_left(tab, "6 yawns")
+  tab.click("Take it back")
+  expect tab.is_enabled("Make Sasha yawn") and has_left(tab, "3 peppermints")
+}
+
+test "there's no fourth peppermint, and none can be given during a yawn" {
+  tab = open_tab("/")
+  start_yawn(tab, 15)
+  tab.right_click(seat(11))
+  wait(5s)
+  expect has_left(tab, "3 peppermints")
+  for number in 0..4 { tab.right_click(seat(number)) }
+  expect count_in_seats(tab, ".peppermint") == "11100 00000 00000 00000"
+  tab.click(seat(4))
+  expect tab.is_disabled("No peppermints left") and has_left(tab, "0 peppermints")
+}

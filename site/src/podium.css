@@ -3,3 +3,4 @@
 
 .moves { display: grid; grid-auto-columns: 1fr; grid-auto-flow: column; gap: 8px; margin-top: auto }
 .moves button { min-height: 44px; padding-inline: 6px; font-weight: 700 }
+.moves .mint:enabled { border-color: var(--mint); color: var(--mint) }

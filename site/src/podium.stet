@@ -1,21 +1,59 @@
 // The conductor's podium, which says what's going on and has the buttons.
 import ./cast
+import ./choir { Seat }
 import ./session
 import ./words
 
 pub view Podium() {
   <section class="podium" aria-label="Podium">
     <p class="narration" role="status">{@narration}</p>
-    <div class="moves">
-      <button class="primary" disabled={session.chosen is none} on.click={session.yawn()}>
-        if session.chosen is some(seat) { "Make {cast.name(seat)} yawn" } else { "Yawn" }
-      </button>
-    </div>
+    <Moves/>
   </section>
 }
 
 live narration: Text = match session.showing {
   some(playback) if session.is_busy => playback.narration()
   some(playback) => words.summary(playback.chain)
-  none => "Choose a singer to reroll."
+  none => session.chosen.map(seat => about(seat)) else "Choose a singer to reroll."
+}
+
+fn about(seat: Seat) -> Text {
+  name = cast.name(seat)
+  if session.concert.has_eaten_mint(seat) {
+    "{name} has eaten a peppermint, and won’t reroll again."
+  } else if session.concert.choir.has_mint[seat] {
+    "{name} has a peppermint. You can take it back until the next yawn."
+  } else {
+    "If {name} yawns…"
+  }
+}
+
+view Moves() {
+  <div class="moves">
+    if session.chosen is some(seat) {
+      <button
+        class="primary"
+        disabled={not session.concert.allows(:yawn(seat))}
+        on.click={session.yawn()}
+      >
+        "Make {cast.name(seat)} yawn"
+      </button>
+      <button
+        class="mint"
+        disabled={not session.concert.allows(session.mint_move(seat))}
+        on.click={session.toggle_mint(seat)}
+      >
+        {mint_label(seat)}
+      </button>
+    } else {
+      <button class="primary" disabled>"Yawn"</button>
+      <button disabled>"Give a peppermint"</button>
+    }
+  </div>
+}
+
+fn mint_label(seat: Seat) -> Str {
+  if session.concert.has_eaten_mint(seat) { return "Peppermint eaten" }
+  if session.concert.choir.has_mint[seat] { return "Take it back" }
+  if session.concert.mints_left() == 0 { "No peppermints left" } else { "Give a peppermint" }
 }

@@ -1,10 +1,12 @@
 // The score, and what the player has left to spend.
-import ./game { yawn_count }
+import ./die { Peppermint }
+import ./game { mint_count, yawn_count }
 import ./scoring
 import ./session
 
 pub view Scoreboard() {
   live yawns_left = session.concert.yawns_left()
+  live mints_left = session.concert.mints_left()
 
   <dl class="scoreboard">
     <div>
@@ -19,6 +21,20 @@ pub view Scoreboard() {
             <circle r="13"/>
             <path d="M-9 -4 q3 2 6 -1.5 M9 -4 q-3 2 -6 -1.5"/>
             <ellipse cy="4.5" rx="4" ry="5"/>
+          </svg>
+        }
+      </dd>
+    </div>
+    <div>
+      <dt>"Peppermints"</dt>
+      <dd
+        class="tokens"
+        role="img"
+        aria-label="{@mints_left.with_noun("peppermint", "peppermints")} left"
+      >
+        for i in 0..mint_count {
+          <svg class="mint-token" class.spent={i >= @mints_left} viewBox="-18 -18 36 36">
+            <g transform="rotate(-45)"><Peppermint/></g>
           </svg>
         }
       </dd>

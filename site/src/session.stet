@@ -1,7 +1,7 @@
 // What the player is doing, and what the stage is showing.
 import ./chain { Chain }
 import ./choir { Seat }
-import ./game { Game }
+import ./game { Game, Move }
 import ./playback { Playback }
 
 const yawn_time = 750ms
@@ -34,6 +34,15 @@ pub fn yawn() {
   if not @can_move or not @concert.play(:yawn(seat)) { return }
   @chosen = none
   show_yawn(@concert.chains[@concert.chains.size - 1])
+}
+
+// Gives a singer a peppermint, or takes it back.
+pub fn toggle_mint(seat: Seat) {
+  if @can_move and @concert.play(mint_move(seat)) { @showing = none }
+}
+
+pub fn mint_move(seat: Seat) -> Move {
+  if @concert.choir.has_mint[seat] { :take_mint(seat) } else { :give_mint(seat) }
 }
 
 action show_yawn(chain: Chain) {

@@ -12,12 +12,14 @@
 /* A die that isn't part of its row's harmony stands out of the light. */
 .unlit { --die-front: #b9b7c8; --die-edge: #807d98 }
 
+.wide_awake { --die-outline: var(--mint) }
+
 @media (prefers-reduced-motion: no-preference) {
   .singing .head { animation: sway 3.2s calc(var(--seat) * -0.23s) ease-in-out infinite }
   .yawning .head { animation: stretch 0.75s ease-in-out }
   .yawning .mouth { transform-box: fill-box; transform-origin: center; animation: gape 0.75s ease-in-out }
   .yawning .body { animation: tumble 0.75s ease-in }
-  .body { animation: land 0.3s ease-out }
+  .body, .mint { animation: land 0.3s ease-out }
   .note, .snore { animation: bob 1.6s calc(var(--seat) * -0.37s) ease-in-out infinite alternate }
 }
 

@@ -1,9 +1,9 @@
 // One singer: a die for a body, with a collar and a head.
 import ./cast { Hair, Looks }
 import ./choir { Face, Seat }
-import ./die { Die }
+import ./die { Die, Peppermint }
 
-pub type Mood = resting | singing | drowsy | yawning
+pub type Mood = resting | singing | drowsy | yawning | wide_awake
 
 pub view Singer(seat: Seat, face: Face, mood: Mood, is_scoring: Bool) {
   <svg
@@ -19,7 +19,10 @@ pub view Singer(seat: Seat, face: Face, mood: Mood, is_scoring: Bool) {
     <g transform="translate(0 -57)">
       <g class="head"><Head looks={cast.looks(seat)} mood={mood}/></g>
     </g>
-    if mood == :singing {
+    if mood == :wide_awake {
+      <g transform="translate(38 -28) rotate(-30)"><g class="mint"><Peppermint/></g></g>
+    }
+    if is_scoring and mood is :singing | :wide_awake {
       <path class="note" d="M36 -62 v-15 l9 3 v4 l-7 -2 v11 a4.5 3.6 0 1 1 -2 -3z"/>
     }
     if mood is :drowsy | :yawning {
@@ -52,6 +55,10 @@ view Eye(mood: Mood) {
     :singing => <path class="line" d="M-4 1 q4 -6 8 0"/>
     :drowsy => <path class="pupil line" d="M-5 1 l9 -1.5 M-2 1 a2 2 0 0 0 4 -0.7"/>
     :yawning => <path class="line" d="M-4 -5 l7 3 l-7 2"/>
+    :wide_awake => {
+      <circle fill="white" r="6"/>
+      <circle class="pupil" r="2.7"/>
+    }
   }
 }
 
@@ -61,6 +68,7 @@ view Mouth(mood: Mood) {
     :singing => <ellipse class="mouth" cy="12" rx="4.5" ry="5.5"/>
     :drowsy => <ellipse class="mouth" cy="13" rx="3" ry="2"/>
     :yawning => <ellipse class="mouth" cy="11" rx="8" ry="9.5"/>
+    :wide_awake => <path class="mouth" d="M-7 9 h14 a7 7 0 0 1 -14 0z"/>
   }
 }
 

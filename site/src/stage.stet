@@ -33,14 +33,16 @@ view Riser(row: Row) {
 view Place(seat: Seat) {
   live face = session.on_stage.faces[seat]
   live is_scoring = is_singing(hand_in(session.on_stage.faces, row_of(seat)), column_of(seat))
+  live mint_note = if session.on_stage.has_mint[seat] { ", with a peppermint" } else { "" }
 
   <button
     id="seat-{seat}"
     class="place plain"
-    aria-label="{cast.name(seat)}, showing {@face}"
+    aria-label="{cast.name(seat)}, showing {@face}{@mint_note}"
     aria-pressed={session.chosen == seat}
     aria-disabled={not session.can_move}
     on.click={session.press(seat)}
+    on.contextmenu.prevent={session.toggle_mint(seat)}
   >
     <Singer seat={seat} face={@face} mood={mood(seat, @is_scoring)} is_scoring={@is_scoring}/>
     if session.showing?.turn_of(seat) is some(turn) { <span class="turn">{turn}</span> }
@@ -48,6 +50,7 @@ view Place(seat: Seat) {
 }
 
 fn mood(seat: Seat, is_scoring: Bool) -> Mood {
+  if session.on_stage.has_mint[seat] { return :wide_awake }
   if session.showing is some(playback) {
     if playback.is_yawning(seat) { return :yawning }
     if playback.is_waiting(seat) { return :drowsy }
