@@ -13,5 +13,14 @@
   --panel-edge: #372c5e;
 }
 
+/* The hall is dark whatever the device prefers, so its grays are set to match the curtain. */
+.hall {
+  --muted-foreground: #b3a9d4;
+  --secondary: #332859;
+  --popover: var(--panel);
+  --card: var(--panel);
+  --border: var(--panel-edge);
+}
+
 html { background: #0f0b1f }
 body { min-height: 100dvh; background: radial-gradient(120% 80% at 40% 0%, #221744, #0f0b1f) }

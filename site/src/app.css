@@ -1,4 +1,4 @@
-.hall { max-width: 1120px; margin: 0 auto; padding: 0 20px 24px; background: none }
+.hall { max-width: 1170px; margin: 0 auto; padding: 0 20px 24px; background: none }
 
 header { display: flex; align-items: center; gap: 12px; padding: 14px 0 }
 h1 { margin: 0; color: var(--gold); font-size: 2rem; font-style: italic }

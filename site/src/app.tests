@@ -7,7 +7,7 @@
 //     4     33613 23456 66364 14314
 //     5     62232 12115 14232 55652
 //     6     65523 45354 11265 51661
-import test_tabs { css, open_tab, wait }
+import test_tabs { BrowserTab, css, open_tab, wait }
 import ./page_helpers { count_in_seats, dice, has_left, narration, score, seat, start_yawn }
 
 with test_tabs
@@ -99,4 +99,46 @@ test "there's no fourth peppermint, and none can be given during a yawn" {
   expect count_in_seats(tab, ".peppermint") == "11100 00000 00000 00000"
   tab.click(seat(4))
   expect tab.is_disabled("No peppermints left") and has_left(tab, "0 peppermints")
+}
+
+fn risks(tab: BrowserTab) -> List<(Int, Text)> {
+  all = List.filled_by(20, number => (Int(number), tab.texts(css("#seat-{number} .risk")).join("")))
+  all.filter(((_, risk)) => not risk.is_empty())
+}
+
+test "the shading and the figures are those of the chosen singer" {
+  tab = open_tab("/")
+  expect risks(tab).is_empty()
+  for number in [2, 5, 6] { tab.right_click(seat(number)) }
+  tab.click(seat(0))
+
+  // Sasha can reach only Sunny, by rolling a 4. Beside 4 4 3 5, a 2 or a 6 makes a melody, a 3 or
+  // a 5 makes two duets, and a 1 leaves a phrase.
+  expect risks(tab) == [(1, "17%")]
+  expect tab.attribute(css("#seat-1 .shade"), "style")?.contains("opacity: 0.85") == true
+  changes = tab.texts(css(".outlook li"))
+  expect [0, 1, 2, 4, 5].map(i => changes[i]) == ["−3.0", "+7.0", "±0", "±0", "+7.0"]
+
+  // After a 4, Sunny's roll gives 4, 14, 7, 10, 7 or 14 in place of 7, which is about 2.3 more.
+  expect changes[3].starts_with("+2.")
+  expect tab.texts(css(".outlook p b")) == ["+2.2"]
+}
+
+test "the shading follows the pointer, and goes back to the chosen singer" {
+  tab = open_tab("/")
+  tab.click(seat(0))
+  shaded = risks(tab)
+  tab.hover(seat(19))
+  expect narration(tab) == "If Bram yawns…" and risks(tab) != shaded
+  tab.hover("Make Sasha yawn")
+  expect narration(tab) == "If Sasha yawns…" and risks(tab) == shaded
+}
+
+test "looking at every forecast doesn't change the real rolls" {
+  tab = open_tab("/")
+  for number in 0..20 { tab.click(seat(number)) }
+  start_yawn(tab, 15)
+  expect risks(tab).is_empty()
+  wait(5s)
+  expect dice(tab) == "54435 11364 62654 61311"
 }

@@ -1,20 +1,26 @@
 // The conductor's podium, which says what's going on and has the buttons.
 import ./cast
 import ./choir { Seat }
+import ./outlook { Outlook }
 import ./session
 import ./words
 
 pub view Podium() {
   <section class="podium" aria-label="Podium">
     <p class="narration" role="status">{@narration}</p>
+    if session.outlook is some(forecast) {
+      <Outlook forecast={forecast}/>
+    } else if session.trail is none {
+      <Hint/>
+    }
     <Moves/>
   </section>
 }
 
-live narration: Text = match session.showing {
+live narration: Text = match session.trail {
   some(playback) if session.is_busy => playback.narration()
   some(playback) => words.summary(playback.chain)
-  none => session.chosen.map(seat => about(seat)) else "Choose a singer to reroll."
+  none => session.considered.map(seat => about(seat)) else "Choose a singer to reroll."
 }
 
 fn about(seat: Seat) -> Text {
@@ -26,6 +32,12 @@ fn about(seat: Seat) -> Text {
   } else {
     "If {name} yawns…"
   }
+}
+
+view Hint() {
+  <p class="hint">
+    "Yawns are catching: any neighbor showing the number that was just rolled rerolls too, and may pass it on. A peppermint keeps a die safe for the rest of the concert."
+  </p>
 }
 
 view Moves() {

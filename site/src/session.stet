@@ -1,6 +1,7 @@
 // What the player is doing, and what the stage is showing.
 import ./chain { Chain }
-import ./choir { Seat }
+import ./choir { Choir, Seat }
+import ./forecast { Forecast, estimate }
 import ./game { Game, Move }
 import ./playback { Playback }
 
@@ -9,14 +10,39 @@ const pause_time = 550ms
 
 pub var concert = Game(1)
 pub var chosen: Seat? = none
+var hovered: Seat? = none
 
 // A move is made at once, and this then shows it. It stays on the last frame, so that the player
 // can study the trail, until they turn to something else.
-pub var showing: Playback? = none
+var showing: Playback? = none
 
 pub live on_stage = @showing?.choir() else @concert.choir
 pub live is_busy = show_yawn.running
 pub live can_move = not @is_busy and not @concert.is_over()
+
+// The singer whom the podium is talking about. The buttons are off the stage, so by the time the
+// pointer reaches them, this is the chosen singer again.
+pub live considered: Seat? = if not @can_move {
+  none
+} else if @hovered is none {
+  @chosen
+} else {
+  @hovered
+}
+
+pub live outlook: Forecast? = forecast_for(@concert.choir, @considered)
+
+// The trail of the last yawn makes way for the shading of the next.
+pub live trail: Playback? = if @considered is none { @showing } else { none }
+
+fn forecast_for(choir: Choir, considered: Seat?) -> Forecast? {
+  seat = try considered
+  if choir.has_mint[seat] { none } else { estimate(choir, seat) }
+}
+
+pub fn hover(seat: Seat?) {
+  @hovered = if @can_move { seat } else { none }
+}
 
 // The first press on a singer chooses them, and the second makes them yawn.
 pub fn press(seat: Seat) {
@@ -26,6 +52,7 @@ pub fn press(seat: Seat) {
 pub fn choose(seat: Seat) {
   if not @can_move { return }
   @chosen = seat
+  @hovered = none
   @showing = none
 }
 
@@ -33,6 +60,7 @@ pub fn yawn() {
   seat = @chosen else return
   if not @can_move or not @concert.play(:yawn(seat)) { return }
   @chosen = none
+  @hovered = none
   show_yawn(@concert.chains[@concert.chains.size - 1])
 }
 

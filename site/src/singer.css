@@ -1,4 +1,4 @@
-.singer { display: block; width: 100%; height: 100%; overflow: visible }
+.singer { position: relative; display: block; width: 100%; height: 100%; overflow: visible }
 .shadow { fill: #0006 }
 .collar { fill: var(--section-color) }
 .cheek { fill: #f0626a; opacity: 0.35 }

@@ -20,7 +20,7 @@ pub view Singer(seat: Seat, face: Face, mood: Mood, is_scoring: Bool) {
       <g class="head"><Head looks={cast.looks(seat)} mood={mood}/></g>
     </g>
     if mood == :wide_awake {
-      <g transform="translate(38 -28) rotate(-30)"><g class="mint"><Peppermint/></g></g>
+      <g transform="translate(40 -30) rotate(50)"><g class="mint"><Peppermint/></g></g>
     }
     if is_scoring and mood is :singing | :wide_awake {
       <path class="note" d="M36 -62 v-15 l9 3 v4 l-7 -2 v11 a4.5 3.6 0 1 1 -2 -3z"/>

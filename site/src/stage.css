@@ -31,7 +31,15 @@
   box-shadow: inset 0 0 0 2px var(--gold);
 }
 
-.turn {
+.shade {
+  position: absolute;
+  inset: 2% 2% 0;
+  border-radius: 40% 40% 8px 8px;
+  background: linear-gradient(#3fa9f550, #3fa9f5d0);
+  transition: opacity 0.2s;
+}
+
+.turn, .risk {
   position: absolute;
   right: 9%;
   bottom: 46%;
@@ -42,6 +50,8 @@
   font: 700 max(11px, 2.4cqw) / 1.55 var(--font-sans);
   text-align: center;
 }
+
+.risk { right: 2%; bottom: 48%; padding: 0 0.35em; font-size: max(11px, 2.1cqw); background: #0d2747; color: #c9eeff; box-shadow: 0 0 0 1px var(--drowsy) }
 
 .plaque {
   grid-column: 1 / -1;

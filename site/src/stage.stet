@@ -6,11 +6,15 @@ import ./session
 import ./singer { Mood, Singer }
 import ./trail { Trail }
 
+// From these percentages on, a singer's risk is written out, and the singer looks sleepy.
+const labeled_risk = 3
+const drowsy_risk = 10
+
 pub view Stage() {
   <div class="stage" class.open={session.can_move}>
     <div class="risers">
       for row in 0..row_count { <Riser row={Row(row)}/> }
-      <Trail hops={session.showing?.hops() else []}/>
+      <Trail hops={session.trail?.hops() else []}/>
     </div>
   </div>
 }
@@ -34,27 +38,43 @@ view Place(seat: Seat) {
   live face = session.on_stage.faces[seat]
   live is_scoring = is_singing(hand_in(session.on_stage.faces, row_of(seat)), column_of(seat))
   live mint_note = if session.on_stage.has_mint[seat] { ", with a peppermint" } else { "" }
+  live risk = risk_to(seat)
 
   <button
     id="seat-{seat}"
     class="place plain"
     aria-label="{cast.name(seat)}, showing {@face}{@mint_note}"
+    aria-describedby={if @risk >= labeled_risk { "risk-{seat}" } else { none }}
     aria-pressed={session.chosen == seat}
     aria-disabled={not session.can_move}
     on.click={session.press(seat)}
     on.contextmenu.prevent={session.toggle_mint(seat)}
+    on.pointerenter={if not event.touch { session.hover(seat) }}
+    on.pointerleave={session.hover(none)}
   >
+    <span class="shade" style.opacity={shade(@risk)}></span>
     <Singer seat={seat} face={@face} mood={mood(seat, @is_scoring)} is_scoring={@is_scoring}/>
-    if session.showing?.turn_of(seat) is some(turn) { <span class="turn">{turn}</span> }
+    if session.trail?.turn_of(seat) is some(turn) { <span class="turn">{turn}</span> }
+    if @risk >= labeled_risk { <span id="risk-{seat}" class="risk">"{@risk}%"</span> }
   </button>
 }
 
+// The chance, as a percentage, that this singer catches the yawn that's being considered.
+fn risk_to(seat: Seat) -> Int {
+  forecast = session.outlook else return 0
+  if forecast.first == seat { 0 } else { forecast.risk(seat) }
+}
+
+// Risks seldom pass a fifth, so that gets the full shade.
+fn shade(risk: Int) -> F64 { min(1.0, F64(risk) / 20.0) }
+
 fn mood(seat: Seat, is_scoring: Bool) -> Mood {
   if session.on_stage.has_mint[seat] { return :wide_awake }
-  if session.showing is some(playback) {
+  if session.trail is some(playback) {
     if playback.is_yawning(seat) { return :yawning }
     if playback.is_waiting(seat) { return :drowsy }
   }
 
+  if risk_to(seat) >= drowsy_risk { return :drowsy }
   if is_scoring { :singing } else { :resting }
 }
