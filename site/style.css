@@ -24,3 +24,8 @@
 
 html { background: #0f0b1f }
 body { min-height: 100dvh; background: radial-gradient(120% 80% at 40% 0%, #221744, #0f0b1f) }
+
+.row-0 { --section-color: #ff8fa8 }
+.row-1 { --section-color: #ffb95e }
+.row-2 { --section-color: #7fd6a2 }
+.row-3 { --section-color: #84c2ff }

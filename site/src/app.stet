@@ -1,5 +1,7 @@
+import ./chart { Chart }
 import ./podium { Podium }
 import ./scoreboard { Scoreboard }
+import ./session
 import ./stage { Stage }
 
 view Page() {
@@ -12,6 +14,7 @@ view Page() {
       <div class="wings">
         <Scoreboard/>
         <Podium/>
+        <Chart choir={session.on_stage}/>
       </div>
     </main>
   </div>

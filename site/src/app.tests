@@ -142,3 +142,11 @@ test "looking at every forecast doesn't change the real rolls" {
   wait(5s)
   expect dice(tab) == "54435 11364 62654 61311"
 }
+
+test "the chart gives each harmony's points, and marks the rows that have it" {
+  tab = open_tab("/")
+  expect tab.texts(css(".chart li")) == [
+    "Unison 50", "Quartet 30", "Full scale 25", "Full house 20", "Melody 14", "Trio T B 10",
+    "Two duets S 7", "Phrase 4", "Duet A 2",
+  ]
+}

@@ -17,11 +17,6 @@
   min-height: 0;
 }
 
-.row-0 { --section-color: #ff8fa8 }
-.row-1 { --section-color: #ffb95e }
-.row-2 { --section-color: #7fd6a2 }
-.row-3 { --section-color: #84c2ff }
-
 .place { position: relative; display: block; min-height: 0; padding: 0; border-radius: 14px; background: none; opacity: 1; cursor: default; touch-action: manipulation }
 .open .place { cursor: pointer }
 .open .place:hover { background: #ffffff12 }
