@@ -1,3 +1,4 @@
+import widgets/dialog
 import ./chart { Chart }
 import ./podium { Podium }
 import ./scoreboard { Scoreboard }
@@ -14,8 +15,14 @@ view Page() {
       <div class="wings">
         <Scoreboard/>
         <Podium/>
-        <Chart choir={session.on_stage}/>
+        if not session.shows_program {
+          <Chart choir={session.on_stage}/>
+          <button class="ghost" disabled={not session.can_move} on.click={session.finish_early()}>
+            "Sing the final chord now"
+          </button>
+        }
       </div>
     </main>
+    <dialog.ConfirmDialog/>
   </div>
 }

@@ -1,4 +1,4 @@
-import test_tabs { BrowserTab, css, role }
+import test_tabs { BrowserTab, css, role, wait }
 
 // A digit for each seat, in rows, as in "54435 11364 66654 61311".
 pub fn count_in_seats(tab: BrowserTab, selector: Str) -> Text {
@@ -21,4 +21,15 @@ pub fn has_left(tab: BrowserTab, amount: Str) -> Bool {
 pub fn start_yawn(tab: BrowserTab, number: Int) {
   tab.click(seat(number))
   tab.click(seat(number))
+}
+
+// Plays choir 1 to its last yawn, which has only just begun. By hand, the dice end up as
+// 64461 11534 66364 61351, and the longest chain is the fourth: Titus, Toby and Bo.
+pub fn play_six_yawns(tab: BrowserTab) {
+  for number in [7, 4, 3, 13, 18] {
+    start_yawn(tab, number)
+    wait(5s)
+  }
+
+  start_yawn(tab, 0)
 }

@@ -33,6 +33,7 @@ pub fn Playback.hops(self) -> List<Hop> {
 
 pub fn Playback.narration(self) -> Text {
   if @is_rolling { return "{cast.name(@chain.links[@landed].seat)} yawns…" }
+  if @landed == 0 { return "Here’s the longest chain again." }
 
   latest = @chain.links[@landed - 1]
   rolled = "{cast.name(latest.seat)} rolls a {latest.rolled}."

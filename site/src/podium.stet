@@ -2,25 +2,42 @@
 import ./cast
 import ./choir { Seat }
 import ./outlook { Outlook }
+import ./program { Program }
 import ./session
+import ./show
 import ./words
 
 pub view Podium() {
   <section class="podium" aria-label="Podium">
     <p class="narration" role="status">{@narration}</p>
-    if session.outlook is some(forecast) {
-      <Outlook forecast={forecast}/>
-    } else if session.trail is none {
-      <Hint/>
+    if session.shows_program {
+      <Program/>
+    } else {
+      if session.outlook is some(forecast) {
+        <Outlook forecast={forecast}/>
+      } else if session.trail is none {
+        <Hint/>
+      }
+      <Moves/>
     }
-    <Moves/>
   </section>
 }
 
-live narration: Text = match session.trail {
-  some(playback) if session.is_busy => playback.narration()
-  some(playback) => words.summary(playback.chain)
-  none => session.considered.map(seat => about(seat)) else "Choose a singer to reroll."
+live narration: Text = match show.scene {
+  :yawning | :replaying => show.playback?.narration() else ""
+  :scoring(row) => words.row_verdict(session.concert.choir, row)
+  :chord => "All together now!"
+  :still => prompt()
+}
+
+fn prompt() -> Text {
+  if session.concert.is_over() { return "The concert is over." }
+  if session.considered is some(seat) { return about(seat) }
+  if session.trail is some(trail) {
+    words.summary(trail.chain)
+  } else {
+    "Choose a singer to reroll."
+  }
 }
 
 fn about(seat: Seat) -> Text {

@@ -8,10 +8,13 @@ pub view Scoreboard() {
   live yawns_left = session.concert.yawns_left()
   live mints_left = session.concert.mints_left()
 
+  // A replay turns back the dice, but not the score.
+  live scored = if session.shows_program { session.concert.choir } else { session.on_stage }
+
   <dl class="scoreboard">
     <div>
       <dt>"Score"</dt>
-      <dd class="score">{scoring.total(session.on_stage.faces)}</dd>
+      <dd class="score">{scoring.total(@scored.faces)}</dd>
     </div>
     <div>
       <dt>"Yawns"</dt>

@@ -1,24 +1,20 @@
 // What the player is doing, and what the stage is showing.
-import ./chain { Chain }
+import widgets/dialog
 import ./choir { Choir, Seat }
 import ./forecast { Forecast, estimate }
 import ./game { Game, Move }
 import ./playback { Playback }
-
-const yawn_time = 750ms
-const pause_time = 550ms
+import ./show { Cue }
 
 pub var concert = Game(1)
 pub var chosen: Seat? = none
 var hovered: Seat? = none
 
-// A move is made at once, and this then shows it. It stays on the last frame, so that the player
-// can study the trail, until they turn to something else.
-var showing: Playback? = none
+pub live on_stage = show.playback?.choir() else @concert.choir
+pub live can_move = show.scene == :still and not @concert.is_over()
 
-pub live on_stage = @showing?.choir() else @concert.choir
-pub live is_busy = show_yawn.running
-pub live can_move = not @is_busy and not @concert.is_over()
+// The last yawn has to play out before the program is shown.
+pub live shows_program = @concert.is_over() and show.scene != :yawning
 
 // The singer whom the podium is talking about. The buttons are off the stage, so by the time the
 // pointer reaches them, this is the chosen singer again.
@@ -33,7 +29,7 @@ pub live considered: Seat? = if not @can_move {
 pub live outlook: Forecast? = forecast_for(@concert.choir, @considered)
 
 // The trail of the last yawn makes way for the shading of the next.
-pub live trail: Playback? = if @considered is none { @showing } else { none }
+pub live trail: Playback? = if @considered is none { show.playback } else { none }
 
 fn forecast_for(choir: Choir, considered: Seat?) -> Forecast? {
   seat = try considered
@@ -53,37 +49,41 @@ pub fn choose(seat: Seat) {
   if not @can_move { return }
   @chosen = seat
   @hovered = none
-  @showing = none
+  show.clear()
 }
 
 pub fn yawn() {
   seat = @chosen else return
-  if not @can_move or not @concert.play(:yawn(seat)) { return }
-  @chosen = none
-  @hovered = none
-  show_yawn(@concert.chains[@concert.chains.size - 1])
+  if @can_move and @concert.play(:yawn(seat)) { start_show(:latest_yawn) }
 }
 
 // Gives a singer a peppermint, or takes it back.
 pub fn toggle_mint(seat: Seat) {
-  if @can_move and @concert.play(mint_move(seat)) { @showing = none }
+  if @can_move and @concert.play(mint_move(seat)) { show.clear() }
 }
 
 pub fn mint_move(seat: Seat) -> Move {
   if @concert.choir.has_mint[seat] { :take_mint(seat) } else { :give_mint(seat) }
 }
 
-action show_yawn(chain: Chain) {
+// Ends the concert with yawns to spare.
+pub action finish_early() {
   skip if running
 
-  await play_back(chain)
+  unused = @concert.yawns_left().with_noun("yawn", "yawns")
+  detail = "That ends the concert, with {unused} unused."
+  if await dialog.confirm(
+    "Sing the final chord now?",
+    detail: detail,
+    accept: "Sing it",
+    decline: "Keep playing",
+  ) {
+    if @can_move and @concert.play(:finish) { start_show(:finale) }
+  }
 }
 
-fn play_back(chain: Chain) {
-  for at in 0..chain.links.size {
-    @showing = Playback { chain, landed: at, is_rolling: true }
-    await sleep(yawn_time)
-    @showing = Playback { chain, landed: at + 1, is_rolling: false }
-    await sleep(pause_time)
-  }
+fn start_show(cue: Cue) {
+  @chosen = none
+  @hovered = none
+  show.start(cue, @concert)
 }

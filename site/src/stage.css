@@ -7,7 +7,10 @@
     radial-gradient(90% 60% at 50% 0%, #ffd98a30, transparent),
     repeating-linear-gradient(90deg, #261a48, #32235c 3%, #261a48 6.25%);
   box-shadow: inset 0 0 60px #0b0718, 0 0 0 2px #6b5330, 0 20px 60px #0008;
+  transition: box-shadow 0.6s;
 }
+
+.chord { box-shadow: inset 0 0 140px #ffd36e90, 0 0 0 2px var(--gold), 0 0 70px #ffd36e50 }
 
 .risers { position: relative; display: grid; grid-template-rows: repeat(4, 1fr); aspect-ratio: 600 / 640 }
 
@@ -24,6 +27,23 @@
 .open .place[aria-pressed="true"] {
   background: linear-gradient(#ffd36e10, #ffd36e58);
   box-shadow: inset 0 0 0 2px var(--gold);
+}
+
+.riser, .place { transition: filter 0.4s }
+.offstage { filter: brightness(0.45) saturate(0.7) }
+
+.banner {
+  position: absolute;
+  top: 0;
+  left: 50%;
+  margin: 0;
+  padding: 2px 16px;
+  translate: -50% -50%;
+  border-radius: 1em;
+  background: var(--drowsy);
+  color: #120c26;
+  font-weight: 700;
+  white-space: nowrap;
 }
 
 .shade {
@@ -72,6 +92,8 @@
 
 @media (prefers-reduced-motion: no-preference) {
   .points, .turn { animation: pop 0.4s ease-out }
+  .chord .place { animation: swell 2.4s ease-in-out }
 }
 
 @keyframes pop { from { scale: 1.8 } }
+@keyframes swell { 15%, 75% { translate: 0 -6%; scale: 1.06 } }

@@ -3,6 +3,7 @@ import ./cast
 import ./choir { Row, Seat, column_of, row_count, row_of, row_size }
 import ./scoring { hand_in, harmony_of, is_singing }
 import ./session
+import ./show
 import ./singer { Mood, Singer }
 import ./trail { Trail }
 
@@ -11,18 +12,26 @@ const labeled_risk = 3
 const drowsy_risk = 10
 
 pub view Stage() {
-  <div class="stage" class.open={session.can_move}>
+  <div class="stage" class.open={session.can_move} class.chord={show.scene == :chord}>
     <div class="risers">
       for row in 0..row_count { <Riser row={Row(row)}/> }
       <Trail hops={session.trail?.hops() else []}/>
     </div>
+    if show.scene == :replaying and session.concert.longest_yawn() is some(longest) {
+      <p class="banner">"Replay of yawn {longest + 1}"</p>
+    }
   </div>
 }
 
 view Riser(row: Row) {
   live harmony = harmony_of(hand_in(session.on_stage.faces, row))
 
-  <div class="riser row-{row}" role="group" aria-label={cast.section(row)}>
+  <div
+    class="riser row-{row}"
+    class.offstage={show.scene is :scoring(lit) and lit != row}
+    role="group"
+    aria-label={cast.section(row)}
+  >
     for column in 0..row_size { <Place seat={Seat(row * row_size + column)}/> }
     <p class="plaque">
       <span class="section">{cast.section(row)}</span>
@@ -43,6 +52,7 @@ view Place(seat: Seat) {
   <button
     id="seat-{seat}"
     class="place plain"
+    class.offstage={is_left_out_of_replay(seat)}
     aria-label="{cast.name(seat)}, showing {@face}{@mint_note}"
     aria-describedby={if @risk >= labeled_risk { "risk-{seat}" } else { none }}
     aria-pressed={session.chosen == seat}
@@ -57,6 +67,11 @@ view Place(seat: Seat) {
     if session.trail?.turn_of(seat) is some(turn) { <span class="turn">{turn}</span> }
     if @risk >= labeled_risk { <span id="risk-{seat}" class="risk">"{@risk}%"</span> }
   </button>
+}
+
+fn is_left_out_of_replay(seat: Seat) -> Bool {
+  replay = show.playback else return false
+  show.scene == :replaying and replay.chain.links.all(link => link.seat != seat)
 }
 
 // The chance, as a percentage, that this singer catches the yawn that's being considered.
@@ -76,5 +91,5 @@ fn mood(seat: Seat, is_scoring: Bool) -> Mood {
   }
 
   if risk_to(seat) >= drowsy_risk { return :drowsy }
-  if is_scoring { :singing } else { :resting }
+  if is_scoring or show.scene == :chord { :singing } else { :resting }
 }

@@ -1,6 +1,7 @@
 // Sentences and figures that the page shows.
 import ./cast
 import ./chain { Chain }
+import ./choir { Choir, Row }
 import ./scoring
 
 // Writes a change with its sign, as in "+3", "−2.5" or "±0".
@@ -26,6 +27,16 @@ pub fn summary(chain: Chain) -> Text {
 fn outcome(change: Int) -> Text {
   if change == 0 { return "The score held." }
   "You {if change > 0 { "gained" } else { "lost" }} {change.abs().with_noun("point", "points")}."
+}
+
+pub fn longest_chain(yawn: Int, chain: Chain) -> Text {
+  if chain.links.size == 1 { return "No yawn was caught all night." }
+  "The longest chain was {cast.name(chain.links[0].seat)}’s, on yawn {yawn + 1}, with {chain.links.size} dice."
+}
+
+pub fn row_verdict(choir: Choir, row: Row) -> Text {
+  harmony = scoring.harmony_of(scoring.hand_in(choir.faces, row))
+  "The {cast.section(row).lower_ascii()} sing {harmony.meaning}, for {harmony.points}."
 }
 
 expect [signed(3.0), signed(-2.54, places: 1), signed(-0.04, places: 1)] == ["+3", "−2.5", "±0"]

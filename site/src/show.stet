@@ -1,0 +1,74 @@
+// Plays out what has already been decided: a yawn, the final chord, or a replay. Nothing here can
+// change the game, so a show can be cut short at any moment.
+import ./chain { Chain }
+import ./choir { Row, row_count }
+import ./game { Game }
+import ./playback { Playback }
+
+const yawn_time = 750ms
+const pause_time = 550ms
+const replay_pause_time = 950ms
+const row_time = 1200ms
+const chord_time = 2400ms
+
+pub type Cue = latest_yawn | finale | replay
+pub type Scene = still | yawning | scoring(Row) | chord | replaying
+
+pub var scene = Scene.still
+
+// After a yawn this stays on its last frame, so that the player can study the trail.
+pub var playback: Playback? = none
+
+pub action start(cue: Cue, concert: Game) {
+  restart if running
+
+  if cue == :latest_yawn and concert.chains.last() is some(chain) {
+    @scene = :yawning
+    await play_back(chain, pause_time)
+    if concert.is_over() { await sleep(pause_time) }
+  }
+
+  if concert.is_over() {
+    if cue != :replay { await sing_final_chord() }
+    await replay_longest_chain(concert)
+  }
+
+  @scene = :still
+}
+
+// Stops any show, and clears the stage of its trail.
+pub fn clear() {
+  start.stop()
+  @scene = :still
+  @playback = none
+}
+
+fn play_back(chain: Chain, pause: Duration) {
+  for at in 0..chain.links.size {
+    @playback = Playback { chain, landed: at, is_rolling: true }
+    await sleep(yawn_time)
+    @playback = Playback { chain, landed: at + 1, is_rolling: false }
+    await sleep(pause)
+  }
+}
+
+fn sing_final_chord() {
+  @playback = none
+  for row in 0..row_count {
+    @scene = :scoring(Row(row))
+    await sleep(row_time)
+  }
+
+  @scene = :chord
+  await sleep(chord_time)
+}
+
+fn replay_longest_chain(concert: Game) {
+  chain = concert.chains[concert.longest_yawn() else return]
+  @scene = :replaying
+  @playback = Playback { chain, landed: 0, is_rolling: false }
+  await sleep(row_time)
+  await play_back(chain, replay_pause_time)
+  await sleep(replay_pause_time)
+  @playback = none
+}
