@@ -1,15 +1,29 @@
+import icons { Icon }
+import site
 import widgets/dialog
 import ./chart { Chart }
+import ./concerts
 import ./podium { Podium }
 import ./scoreboard { Scoreboard }
 import ./session
 import ./stage { Stage }
 
+const config = site.Config { base: "./" }
+
 view Page() {
   <div class="hall dark">
     <header>
       <h1>"Contagious Dice"</h1>
+      <p class="billing">{concerts.title(concerts.number)}</p>
+      <nav>
+        <button class="ghost" on.click={concerts.open_new_choir()}>
+          <Icon name={icons.dices}/>"New choir"
+        </button>
+      </nav>
     </header>
+    if concerts.is_address_wrong {
+      <p class="alert" role="alert">"There’s no choir with that number, so here is tonight’s."</p>
+    }
     <main>
       <Stage/>
       <div class="wings">

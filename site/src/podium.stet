@@ -1,6 +1,7 @@
 // The conductor's podium, which says what's going on and has the buttons.
 import ./cast
 import ./choir { Seat }
+import ./concerts
 import ./outlook { Outlook }
 import ./program { Program }
 import ./session
@@ -25,13 +26,13 @@ pub view Podium() {
 
 live narration: Text = match show.scene {
   :yawning | :replaying => show.playback?.narration() else ""
-  :scoring(row) => words.row_verdict(session.concert.choir, row)
+  :scoring(row) => words.row_verdict(concerts.current.choir, row)
   :chord => "All together now!"
   :still => prompt()
 }
 
 fn prompt() -> Text {
-  if session.concert.is_over() { return "The concert is over." }
+  if concerts.current.is_over() { return "The concert is over." }
   if session.considered is some(seat) { return about(seat) }
   if session.trail is some(trail) {
     words.summary(trail.chain)
@@ -42,9 +43,9 @@ fn prompt() -> Text {
 
 fn about(seat: Seat) -> Text {
   name = cast.name(seat)
-  if session.concert.has_eaten_mint(seat) {
+  if concerts.current.has_eaten_mint(seat) {
     "{name} has eaten a peppermint, and won’t reroll again."
-  } else if session.concert.choir.has_mint[seat] {
+  } else if concerts.current.choir.has_mint[seat] {
     "{name} has a peppermint. You can take it back until the next yawn."
   } else {
     "If {name} yawns…"
@@ -62,14 +63,14 @@ view Moves() {
     if session.chosen is some(seat) {
       <button
         class="primary"
-        disabled={not session.concert.allows(:yawn(seat))}
+        disabled={not concerts.current.allows(:yawn(seat))}
         on.click={session.yawn()}
       >
         "Make {cast.name(seat)} yawn"
       </button>
       <button
         class="mint"
-        disabled={not session.concert.allows(session.mint_move(seat))}
+        disabled={not concerts.current.allows(session.mint_move(seat))}
         on.click={session.toggle_mint(seat)}
       >
         {mint_label(seat)}
@@ -82,7 +83,7 @@ view Moves() {
 }
 
 fn mint_label(seat: Seat) -> Str {
-  if session.concert.has_eaten_mint(seat) { return "Peppermint eaten" }
-  if session.concert.choir.has_mint[seat] { return "Take it back" }
-  if session.concert.mints_left() == 0 { "No peppermints left" } else { "Give a peppermint" }
+  if concerts.current.has_eaten_mint(seat) { return "Peppermint eaten" }
+  if concerts.current.choir.has_mint[seat] { return "Take it back" }
+  if concerts.current.mints_left() == 0 { "No peppermints left" } else { "Give a peppermint" }
 }

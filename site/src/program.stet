@@ -2,13 +2,13 @@
 import icons { Icon }
 import ./cast
 import ./choir { Row, row_count }
+import ./concerts
 import ./scoring { hand_in, harmony_of }
-import ./session
 import ./show
 import ./words
 
 pub view Program() {
-  live faces = session.concert.choir.faces
+  live faces = concerts.current.choir.faces
   live rows_scored = if show.scene is :scoring(row) { row + 1 } else { row_count }
 
   <ul class="program">
@@ -33,10 +33,10 @@ pub view Program() {
 }
 
 view Encore() {
-  if session.concert.longest_yawn() is some(longest) {
+  if concerts.current.longest_yawn() is some(longest) {
     <div class="longest">
-      <p>{words.longest_chain(longest, session.concert.chains[longest])}</p>
-      <button class="small" on.click={show.start(:replay, session.concert)}>
+      <p>{words.longest_chain(longest, concerts.current.chains[longest])}</p>
+      <button class="small" on.click={show.start(:replay, concerts.current)}>
         <Icon name={icons.play}/>"Replay"
       </button>
     </div>

@@ -1,15 +1,16 @@
 // The score, and what the player has left to spend.
+import ./concerts
 import ./die { Peppermint }
 import ./game { mint_count, yawn_count }
 import ./scoring
 import ./session
 
 pub view Scoreboard() {
-  live yawns_left = session.concert.yawns_left()
-  live mints_left = session.concert.mints_left()
+  live yawns_left = concerts.current.yawns_left()
+  live mints_left = concerts.current.mints_left()
 
   // A replay turns back the dice, but not the score.
-  live scored = if session.shows_program { session.concert.choir } else { session.on_stage }
+  live scored = if session.shows_program { concerts.current.choir } else { session.on_stage }
 
   <dl class="scoreboard">
     <div>

@@ -1,20 +1,20 @@
 // What the player is doing, and what the stage is showing.
 import widgets/dialog
 import ./choir { Choir, Seat }
+import ./concerts
 import ./forecast { Forecast, estimate }
-import ./game { Game, Move }
+import ./game { Move }
 import ./playback { Playback }
 import ./show { Cue }
 
-pub var concert = Game(1)
 pub var chosen: Seat? = none
 var hovered: Seat? = none
 
-pub live on_stage = show.playback?.choir() else @concert.choir
-pub live can_move = show.scene == :still and not @concert.is_over()
+pub live on_stage = show.playback?.choir() else concerts.current.choir
+pub live can_move = show.scene == :still and not concerts.current.is_over()
 
 // The last yawn has to play out before the program is shown.
-pub live shows_program = @concert.is_over() and show.scene != :yawning
+pub live shows_program = concerts.current.is_over() and show.scene != :yawning
 
 // The singer whom the podium is talking about. The buttons are off the stage, so by the time the
 // pointer reaches them, this is the chosen singer again.
@@ -26,7 +26,7 @@ pub live considered: Seat? = if not @can_move {
   @hovered
 }
 
-pub live outlook: Forecast? = forecast_for(@concert.choir, @considered)
+pub live outlook: Forecast? = forecast_for(concerts.current.choir, @considered)
 
 // The trail of the last yawn makes way for the shading of the next.
 pub live trail: Playback? = if @considered is none { show.playback } else { none }
@@ -38,6 +38,14 @@ fn forecast_for(choir: Choir, considered: Seat?) -> Forecast? {
 
 pub fn hover(seat: Seat?) {
   @hovered = if @can_move { seat } else { none }
+}
+
+task clear_stage_for_new_choir {
+  restart on concerts.number
+
+  @chosen = none
+  @hovered = none
+  show.clear()
 }
 
 // The first press on a singer chooses them, and the second makes them yawn.
@@ -54,23 +62,23 @@ pub fn choose(seat: Seat) {
 
 pub fn yawn() {
   seat = @chosen else return
-  if @can_move and @concert.play(:yawn(seat)) { start_show(:latest_yawn) }
+  if @can_move and concerts.play(:yawn(seat)) { start_show(:latest_yawn) }
 }
 
 // Gives a singer a peppermint, or takes it back.
 pub fn toggle_mint(seat: Seat) {
-  if @can_move and @concert.play(mint_move(seat)) { show.clear() }
+  if @can_move and concerts.play(mint_move(seat)) { show.clear() }
 }
 
 pub fn mint_move(seat: Seat) -> Move {
-  if @concert.choir.has_mint[seat] { :take_mint(seat) } else { :give_mint(seat) }
+  if concerts.current.choir.has_mint[seat] { :take_mint(seat) } else { :give_mint(seat) }
 }
 
 // Ends the concert with yawns to spare.
 pub action finish_early() {
   skip if running
 
-  unused = @concert.yawns_left().with_noun("yawn", "yawns")
+  unused = concerts.current.yawns_left().with_noun("yawn", "yawns")
   detail = "That ends the concert, with {unused} unused."
   if await dialog.confirm(
     "Sing the final chord now?",
@@ -78,12 +86,12 @@ pub action finish_early() {
     accept: "Sing it",
     decline: "Keep playing",
   ) {
-    if @can_move and @concert.play(:finish) { start_show(:finale) }
+    if concerts.play(:finish) { start_show(:finale) }
   }
 }
 
 fn start_show(cue: Cue) {
   @chosen = none
   @hovered = none
-  show.start(cue, @concert)
+  show.start(cue, concerts.current)
 }

@@ -1,6 +1,7 @@
 // The four risers, and the singers who stand on them.
 import ./cast
 import ./choir { Row, Seat, column_of, row_count, row_of, row_size }
+import ./concerts
 import ./scoring { hand_in, harmony_of, is_singing }
 import ./session
 import ./show
@@ -17,7 +18,7 @@ pub view Stage() {
       for row in 0..row_count { <Riser row={Row(row)}/> }
       <Trail hops={session.trail?.hops() else []}/>
     </div>
-    if show.scene == :replaying and session.concert.longest_yawn() is some(longest) {
+    if show.scene == :replaying and concerts.current.longest_yawn() is some(longest) {
       <p class="banner">"Replay of yawn {longest + 1}"</p>
     }
   </div>

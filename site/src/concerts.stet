@@ -1,0 +1,32 @@
+// Which concert is open. The address says so, and the moves are saved as they're made, so a reload
+// can neither lose a game nor take back a bad roll.
+import router
+import storage
+import time
+import ./diary { Diary, choir_for, parse_number }
+import ./game { ChoirNumber, Move }
+import ./show
+
+live saved = storage.slot("concerts", Diary {}, on.outside_change: show.clear())
+
+// It's fixed when the page loads, so that midnight doesn't interrupt a game.
+pub var tonight = choir_for(local_date())
+
+live asked_for: ChoirNumber? = parse_number(router.query("choir") else "")
+
+pub live is_address_wrong = router.query("choir") is not none and @asked_for is none
+pub live number: ChoirNumber = @asked_for else @tonight
+pub live current = @saved.value.concert(@number)
+
+fn local_date() -> time.Date { time.date(Clock.now() + 1m * Window.utc_offset_minutes()) }
+
+pub fn play(move: Move) -> Bool {
+  open = @number
+  @saved.change(it => it.play(open, move))
+}
+
+pub fn open_new_choir() { router.push("?choir={1 + Random.below(999_999)}") }
+
+pub fn title(of: ChoirNumber) -> Text {
+  if of == @tonight { "Tonight’s choir" } else { "Choir {of}" }
+}

@@ -1,0 +1,87 @@
+import test_tabs { css, open_blank_tab, open_tab, role, wait }
+import ./page_helpers { count_in_seats, dice, has_left, narration, seat, start_yawn }
+
+with test_tabs
+
+const deal = "54435 11364 66654 61311"
+const after_bruno = "54435 11364 62654 61311"
+
+test "the page opens on the choir for the player's own date" {
+  expect dice(open_tab("/")) == dice(open_tab("/?choir=20270301"))
+  tab = open_blank_tab(browser: "honolulu")
+  tab.set_time_zone("Pacific/Honolulu")
+  tab.visit("/")
+  expect tab.is_visible("Tonight’s choir") and dice(tab) == dice(open_tab("/?choir=20270228"))
+}
+
+test "an address that names no choir says so" {
+  tab = open_tab("/?choir=banana")
+  expect tab.texts(role(:alert)) == ["There’s no choir with that number, so here is tonight’s."]
+  expect tab.is_visible("Tonight’s choir")
+}
+
+test "a reload in the middle of a yawn neither loses it nor takes it back" {
+  tab = open_tab("/?choir=1")
+  tab.right_click(seat(0))
+  start_yawn(tab, 15)
+  tab.reload()
+  expect dice(tab) == after_bruno and has_left(tab, "5 yawns") and has_left(tab, "2 peppermints")
+}
+
+test "a new choir stops the old one's show, and Back returns to that game" {
+  tab = open_tab("/?choir=1")
+  start_yawn(tab, 15)
+  tab.click("New choir")
+  dealt = dice(tab)
+  wait(5s)
+  expect dealt != deal and dice(tab) == dealt and has_left(tab, "6 yawns")
+  tab.click(seat(3))
+  tab.back()
+  expect dice(tab) == after_bruno and has_left(tab, "5 yawns") and tab.is_disabled("Yawn")
+}
+
+test "two tabs share one concert, and its six yawns" {
+  (one, other) = (open_tab("/?choir=1"), open_tab("/?choir=1"))
+  for _ in 0..4 {
+    start_yawn(one, 7)
+    start_yawn(other, 4)
+    wait(5s)
+  }
+
+  wait(30s)
+  expect has_left(one, "0 yawns") and has_left(other, "0 yawns") and dice(one) == dice(other)
+}
+
+test "a question that's left open doesn't end another choir's concert" {
+  tab = open_tab("/?choir=1")
+  tab.click("New choir")
+  tab.click("Sing the final chord now")
+  expect tab.is_visible("Sing it")
+  tab.back()
+  expect not tab.is_visible("Sing it") and narration(tab) == "Choose a singer to reroll."
+}
+
+test "saved moves that break the rules are passed over, and nonsense is ignored" {
+  tab = open_tab("/?choir=1")
+  tab.right_click(seat(0))
+  stored = tab.stored(:local, "concerts") else panic("nothing was saved")
+  (_, some(rest)) = stored.cut_text(`"moves":[`) else panic("no moves were saved")
+  (mint, _) = rest.cut(']')
+  mints = List.filled_by(5, i => mint.replace("0", "{i}"))
+  tab.store(:local, "concerts", stored.replace(mint, mints.join(",")))
+  tab.reload()
+  expect count_in_seats(tab, ".peppermint") == "11100 00000 00000 00000"
+  tab.store(:local, "concerts", "[nonsense")
+  tab.reload()
+  expect dice(tab) == deal and tab.count(css(".stage .peppermint")) == 0
+}
+
+test "the game goes on when nothing can be saved" {
+  tab = open_tab("/?choir=1")
+  tab.set_storage_full(true)
+  start_yawn(tab, 15)
+  wait(5s)
+  start_yawn(tab, 12)
+  wait(5s)
+  expect dice(tab) == "54435 11364 62154 61311" and has_left(tab, "4 yawns")
+}

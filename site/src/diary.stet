@@ -1,0 +1,37 @@
+// The concerts that have been played in this browser. Only the moves are kept, and a game is
+// rebuilt by playing them again, so no saved text can produce a game that breaks the rules.
+import json { Json }
+import time { Date }
+import ./game { ChoirNumber, Game, Move, replay }
+
+const most_entries = 200
+
+pub data Entry { number: ChoirNumber, moves: List<Move> }
+pub Entry is Json
+
+// The concert that was played most recently comes first.
+pub data Diary { entries: List<Entry> = [] }
+pub Diary is Json
+
+pub fn Diary.concert(self, number: ChoirNumber) -> Game { replay(number, @moves_of(number)) }
+
+fn Diary.moves_of(self, number: ChoirNumber) -> List<Move> {
+  @entries.first_where(entry => entry.number == number)?.moves else []
+}
+
+// Records a move, or returns false if it isn't allowed.
+pub fn Diary.play(edit self, number: ChoirNumber, move: Move) -> Bool {
+  if not @concert(number).allows(move) { return false }
+  moves = @moves_of(number) + [move]
+  @entries.retain(entry => entry.number != number)
+  @entries.insert(0, Entry { number, moves })
+  @entries.truncate(most_entries)
+  true
+}
+
+// Each date has a choir of its own, such as 20270108.
+pub fn choir_for(date: Date) -> ChoirNumber {
+  ChoirNumber(date.year * 10_000 + date.month * 100 + date.day)
+}
+
+pub fn parse_number(text: Str) -> ChoirNumber? { ChoirNumber.of(try text.to_int()) }
