@@ -1,11 +1,14 @@
 import icons { Icon }
 import site
 import widgets/dialog
+import widgets/toasts
 import ./chart { Chart }
 import ./concerts
 import ./podium { Podium }
+import ./review { Review }
 import ./scoreboard { Scoreboard }
 import ./session
+import ./show
 import ./stage { Stage }
 
 const config = site.Config { base: "./" }
@@ -34,9 +37,12 @@ view Page() {
           <button class="ghost" disabled={not session.can_move} on.click={session.finish_early()}>
             "Sing the final chord now"
           </button>
+        } else if show.scene is :still | :replaying {
+          <Review/>
         }
       </div>
     </main>
     <dialog.ConfirmDialog/>
+    <toasts.ToastList/>
   </div>
 }

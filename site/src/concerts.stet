@@ -1,11 +1,13 @@
 // Which concert is open. The address says so, and the moves are saved as they're made, so a reload
 // can neither lose a game nor take back a bad roll.
+import browser
 import router
 import storage
 import time
 import ./diary { Diary, choir_for, parse_number }
 import ./game { ChoirNumber, Move }
 import ./show
+import ./understudy
 
 live saved = storage.slot("concerts", Diary {}, on.outside_change: show.clear())
 
@@ -18,6 +20,10 @@ pub live is_address_wrong = router.query("choir") is not none and @asked_for is 
 pub live number: ChoirNumber = @asked_for else @tonight
 pub live current = @saved.value.concert(@number)
 
+// The understudy plays only afterward, since its score would hint at the rolls to come.
+live is_over = @current.is_over()
+pub live rival_score: Int? = if @is_over { understudy.conduct(@number).score() } else { none }
+
 fn local_date() -> time.Date { time.date(Clock.now() + 1m * Window.utc_offset_minutes()) }
 
 pub fn play(move: Move) -> Bool {
@@ -26,6 +32,10 @@ pub fn play(move: Move) -> Bool {
 }
 
 pub fn open_new_choir() { router.push("?choir={1 + Random.below(999_999)}") }
+
+pub fn link() -> Text {
+  "{window.location.origin}{window.location.pathname}?choir={@number}"
+}
 
 pub fn title(of: ChoirNumber) -> Text {
   if of == @tonight { "Tonight’s choir" } else { "Choir {of}" }

@@ -3,6 +3,7 @@ import json { Json }
 import random
 import ./chain { Chain, spread }
 import ./choir { Choir, Face, Faces, Seat, seat_count }
+import ./scoring
 
 pub const yawn_count = 6
 pub const mint_count = 3
@@ -34,6 +35,8 @@ fn real_rolls(number: ChoirNumber, turn: Int) -> Faces {
   for edit face in faces { face = Face(1 + rng.below(6)) }
   faces
 }
+
+pub fn Game.score(self) -> Int { scoring.total(@choir.faces) }
 
 pub fn Game.yawns_left(self) -> Int { yawn_count - @chains.size }
 

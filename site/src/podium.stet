@@ -32,7 +32,7 @@ live narration: Text = match show.scene {
 }
 
 fn prompt() -> Text {
-  if concerts.current.is_over() { return "The concert is over." }
+  if concerts.rival_score is some(rival) { return words.verdict(concerts.current.score() - rival) }
   if session.considered is some(seat) { return about(seat) }
   if session.trail is some(trail) {
     words.summary(trail.chain)

@@ -1,4 +1,5 @@
 // What a row of five dice is worth. The order of the dice doesn't matter.
+import ./chain { Chain }
 import ./choir { Face, Faces, Row, row_count, row_size }
 
 pub type Hand = [Face; row_size]
@@ -50,6 +51,8 @@ pub fn total(faces: Faces) -> Int {
   for row in 0..row_count { points += harmony_of(hand_in(faces, row)).points }
   points
 }
+
+pub fn change_from(chain: Chain) -> Int { total(chain.after().faces) - total(chain.before.faces) }
 
 // Whether the die in this column is one of those that make the row's harmony. If a run has a number
 // twice, the one on the left sings.

@@ -20,7 +20,7 @@ pub fn summary(chain: Chain) -> Text {
     "it spread to {cast.names_of(others)}"
   }
 
-  change = scoring.total(chain.after().faces) - scoring.total(chain.before.faces)
+  change = scoring.change_from(chain)
   "{cast.name(first.seat)} rolled a {first.rolled}, and {spread}. {outcome(change)}"
 }
 
@@ -39,4 +39,18 @@ pub fn row_verdict(choir: Choir, row: Row) -> Text {
   "The {cast.section(row).lower_ascii()} sing {harmony.meaning}, for {harmony.points}."
 }
 
+// `lead` is the player's score less the understudy's.
+pub fn verdict(lead: Int) -> Text {
+  if lead >= 15 {
+    return "A standing ovation! You beat the understudy by {lead}."
+  }
+
+  if lead > 0 { return "Bravo! You beat the understudy by {lead}." }
+  if lead == 0 { return "Perfectly in tune: you tied with the understudy." }
+  if lead > -15 { return "Polite applause. The understudy won by {-lead}." }
+  "The audience has nodded off. The understudy won by {-lead}."
+}
+
+expect verdict(1) == "Bravo! You beat the understudy by 1."
+expect verdict(0).contains("tied") and verdict(-1).ends_with("The understudy won by 1.")
 expect [signed(3.0), signed(-2.54, places: 1), signed(-0.04, places: 1)] == ["+3", "−2.5", "±0"]

@@ -1,0 +1,14 @@
+.figures { display: flex; justify-content: space-around; margin: 0; text-align: center }
+.figures div { flex: 1 }
+dt { color: var(--muted-foreground); font-size: 0.85rem }
+dd { margin: 0; font: 700 2rem / 1.1 var(--font-heading) }
+.yours dd { color: var(--gold) }
+.aside { margin: -6px 0 0; color: var(--muted-foreground); font-size: 0.8rem; text-align: center }
+
+.onward { display: grid; grid-template-columns: 1fr 1fr; gap: 8px }
+.onward button { min-height: 44px; padding-inline: 6px; font-weight: 700 }
+
+.yawns { margin: 0; padding: 0; color: var(--muted-foreground); font-size: 0.88rem; list-style: none; counter-reset: yawn }
+li { display: flex; gap: 10px; margin: 0; padding: 1px 16px }
+li::before { flex: none; counter-increment: yawn; content: "Yawn " counter(yawn); color: var(--drowsy) }
+li b { margin-left: auto; color: var(--foreground) }

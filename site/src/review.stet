@@ -1,0 +1,44 @@
+// What's said once the concert is over: how it compares, and how each yawn went.
+import icons { Icon }
+import widgets/toasts
+import ./cast
+import ./concerts
+import ./game { Game }
+import ./scoring
+import ./words
+
+pub view Review() {
+  <dl class="figures">
+    <div><dt>"As dealt"</dt><dd>{Game(concerts.number).score()}</dd></div>
+    <div class="yours"><dt>"You"</dt><dd>{concerts.current.score()}</dd></div>
+    <div><dt>"The understudy"</dt><dd>{concerts.rival_score else 0}</dd></div>
+  </dl>
+  <p class="aside">
+    "The understudy is a computer, which had the same dice and the same forecasts."
+  </p>
+  <div class="onward">
+    <button class="primary" on.click={concerts.open_new_choir()}>"Conduct another"</button>
+    <button on.click={copy_challenge()}><Icon name={icons.link}/>"Challenge a friend"</button>
+  </div>
+  <ol class="yawns" aria-label="Yawn by yawn">
+    for i, chain in concerts.current.chains key i {
+      <li>
+        <span>{chain.links.map(link => "{cast.name(link.seat)}").join(" › ")}</span>
+        " "
+        <b>{words.signed(F64(scoring.change_from(chain)))}</b>
+      </li>
+    }
+  </ol>
+}
+
+action copy_challenge() {
+  skip if running
+
+  link = concerts.link()
+  challenge = "I scored {concerts.current.score()} in Contagious Dice. Can you beat that with the same choir? {link}"
+  if await Clipboard.write(challenge) {
+    toasts.show("Your score and a link to this choir were copied.", kind: :success)
+  } else {
+    toasts.show("This browser wouldn’t copy. The link is {link}", kind: :warning, duration: 0s)
+  }
+}

@@ -1,0 +1,23 @@
+import test_tabs { css, open_tab, wait }
+import ./page_helpers { has_left, narration, play_six_yawns }
+import ./understudy
+
+with test_tabs
+
+test "the review compares the score, lists the yawns, and offers the choir to a friend" {
+  tab = open_tab("/?choir=1")
+  expect tab.count(css(".figures")) == 0
+  play_six_yawns(tab)
+  wait(30s)
+  rival = understudy.conduct(1).score()
+  expect tab.texts(css(".figures dd")) == ["29", "23", "{rival}"]
+  expect narration(tab) == "The audience has nodded off. The understudy won by {rival - 23}."
+  expect tab.texts(css(".yawns li"))
+    == ["Alba +2", "Sofia −3", "Suki › Asha ±0", "Titus › Toby › Bo ±0", "Boris −8", "Sasha +3"]
+
+  tab.click("Challenge a friend")
+  copied = tab.copied() else ""
+  expect copied.starts_with("I scored 23 in") and copied.ends_with("/?choir=1")
+  tab.click("Conduct another")
+  expect has_left(tab, "6 yawns") and tab.count(css(".figures")) == 0
+}

@@ -1,0 +1,16 @@
+import ./helpers { choir_of }
+
+test "it protects the die that would spoil a unison" {
+  expect next_moves(choir_of("24444 11111 33333 55555", mints: [5]), true)
+    == [:give_mint(1), :yawn(0)]
+}
+
+test "it stops when every yawn would do harm" {
+  expect next_moves(choir_of("44444 11111 33333 55555"), true) == [:finish]
+}
+
+test "it finishes its concerts, and usually improves the choir" {
+  numbers = List.filled_by(10, i => ChoirNumber(i + 1))
+  gains = numbers.map(n => conduct(n).score() - Game(n).score())
+  expect gains.count(gain => gain > 0) >= 7
+}
