@@ -1,9 +1,13 @@
+// The concert hall: how the parts of the page are put together.
 import icons { Icon }
 import site
 import widgets/dialog
+import widgets/shortcuts
 import widgets/toasts
 import ./chart { Chart }
 import ./concerts
+import ./help { Help }
+import ./keys { Shortcut }
 import ./podium { Podium }
 import ./review { Review }
 import ./scoreboard { Scoreboard }
@@ -13,36 +17,72 @@ import ./stage { Stage }
 
 const config = site.Config { base: "./" }
 
+var shows_help = false
+var listener = shortcuts.Listener()
+
 view Page() {
-  <div class="hall dark">
-    <header>
-      <h1>"Contagious Dice"</h1>
-      <p class="billing">{concerts.title(concerts.number)}</p>
-      <nav>
-        <button class="ghost" on.click={concerts.open_new_choir()}>
-          <Icon name={icons.dices}/>"New choir"
-        </button>
-      </nav>
-    </header>
+  <div
+    class="hall dark"
+    on.keydown={
+      if not event.repeat and @listener.press(event, keys.commands) is some(shortcut) {
+        run(shortcut)
+      }
+    }
+  >
+    <Header/>
     if concerts.is_address_wrong {
       <p class="alert" role="alert">"There’s no choir with that number, so here is tonight’s."</p>
     }
     <main>
       <Stage/>
-      <div class="wings">
-        <Scoreboard/>
-        <Podium/>
-        if not session.shows_program {
-          <Chart choir={session.on_stage}/>
-          <button class="ghost" disabled={not session.can_move} on.click={session.finish_early()}>
-            "Sing the final chord now"
-          </button>
-        } else if show.scene is :still | :replaying {
-          <Review/>
-        }
-      </div>
+      <Wings/>
     </main>
+    if @shows_help { <Help on.close={@shows_help = false}/> }
     <dialog.ConfirmDialog/>
     <toasts.ToastList/>
+  </div>
+}
+
+fn run(shortcut: Shortcut) {
+  match shortcut {
+    :yawn => session.yawn(session.considered else return)
+    :mint => session.toggle_mint(session.considered else return)
+    :let_go => session.let_go()
+    :help => @shows_help = true
+  }
+}
+
+view Header() {
+  <header>
+    <hgroup>
+      <h1>"Contagious Dice"</h1>
+      <p>{concerts.title(concerts.number)}</p>
+    </hgroup>
+    <div class="tools">
+      <Tool label="How to play" icon={icons.circle_question_mark} on.click={@shows_help = true}/>
+      <Tool label="New choir" icon={icons.dices} on.click={concerts.open_new_choir()}/>
+    </div>
+  </header>
+}
+
+view Tool(label: Str, icon: icons.Drawing, ...button) {
+  <button class="ghost" aria-label={label} ...>
+    <Icon name={icon}/>
+    <span class="tool-label">{label}</span>
+  </button>
+}
+
+view Wings() {
+  <div class="wings">
+    <Scoreboard/>
+    <Podium/>
+    if not session.shows_program {
+      <Chart choir={session.on_stage}/>
+      <button disabled={not session.can_move} on.click={session.finish_early()}>
+        "Sing the final chord now"
+      </button>
+    } else if show.scene is :still | :replaying {
+      <Review/>
+    }
   </div>
 }

@@ -64,7 +64,10 @@ view Moves() {
       <button
         class="primary"
         disabled={not concerts.current.allows(:yawn(seat))}
-        on.click={session.yawn()}
+        on.click={
+          session.yawn(seat)
+          Window.focus("seat-{seat}")
+        }
       >
         "Make {cast.name(seat)} yawn"
       </button>

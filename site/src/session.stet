@@ -43,14 +43,13 @@ pub fn hover(seat: Seat?) {
 task clear_stage_for_new_choir {
   restart on concerts.number
 
-  @chosen = none
-  @hovered = none
+  let_go()
   show.clear()
 }
 
 // The first press on a singer chooses them, and the second makes them yawn.
 pub fn press(seat: Seat) {
-  if @chosen == seat { yawn() } else { choose(seat) }
+  if @chosen == seat { yawn(seat) } else { choose(seat) }
 }
 
 pub fn choose(seat: Seat) {
@@ -60,8 +59,12 @@ pub fn choose(seat: Seat) {
   show.clear()
 }
 
-pub fn yawn() {
-  seat = @chosen else return
+pub fn let_go() {
+  @chosen = none
+  @hovered = none
+}
+
+pub fn yawn(seat: Seat) {
   if @can_move and concerts.play(:yawn(seat)) { start_show(:latest_yawn) }
 }
 
@@ -91,7 +94,6 @@ pub action finish_early() {
 }
 
 fn start_show(cue: Cue) {
-  @chosen = none
-  @hovered = none
+  let_go()
   show.start(cue, concerts.current)
 }

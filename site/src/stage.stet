@@ -2,6 +2,7 @@
 import ./cast
 import ./choir { Row, Seat, column_of, row_count, row_of, row_size }
 import ./concerts
+import ./keys
 import ./scoring { hand_in, harmony_of, is_singing }
 import ./session
 import ./show
@@ -11,6 +12,9 @@ import ./trail { Trail }
 // From these percentages on, a singer's risk is written out, and the singer looks sleepy.
 const labeled_risk = 3
 const drowsy_risk = 10
+
+// The stage is a single stop for the Tab key, at the singer who last had the focus.
+var tab_stop: Seat = 0
 
 pub view Stage() {
   <div class="stage" class.open={session.can_move} class.chord={show.scene == :chord}>
@@ -58,6 +62,9 @@ view Place(seat: Seat) {
     aria-describedby={if @risk >= labeled_risk { "risk-{seat}" } else { none }}
     aria-pressed={session.chosen == seat}
     aria-disabled={not session.can_move}
+    tabindex={if @tab_stop == seat { 0 } else { -1 }}
+    on.focus={@tab_stop = seat}
+    on.keydown={handle_key(event, seat)}
     on.click={session.press(seat)}
     on.contextmenu.prevent={session.toggle_mint(seat)}
     on.pointerenter={if not event.touch { session.hover(seat) }}
@@ -68,6 +75,17 @@ view Place(seat: Seat) {
     if session.trail?.turn_of(seat) is some(turn) { <span class="turn">{turn}</span> }
     if @risk >= labeled_risk { <span id="risk-{seat}" class="risk">"{@risk}%"</span> }
   </button>
+}
+
+fn handle_key(event: KeyEvent, seat: Seat) {
+  // A held Enter would go on pressing the singer, and spend every yawn.
+  if event.key == "Enter" and event.repeat { event.prevent_default() }
+  if event.alt or event.ctrl or event.meta { return }
+
+  next = keys.seat_after(event.key, seat) else return
+  event.prevent_default()
+  session.choose(next)
+  Window.focus("seat-{next}")
 }
 
 fn is_left_out_of_replay(seat: Seat) -> Bool {
