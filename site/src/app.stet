@@ -13,6 +13,7 @@ import ./review { Review }
 import ./scoreboard { Scoreboard }
 import ./session
 import ./show
+import ./sound
 import ./stage { Stage }
 
 const config = site.Config { base: "./" }
@@ -60,6 +61,11 @@ view Header() {
     </hgroup>
     <div class="tools">
       <Tool label="How to play" icon={icons.circle_question_mark} on.click={@shows_help = true}/>
+      <Tool
+        label={if sound.is_muted { "Unmute" } else { "Mute" }}
+        icon={if sound.is_muted { icons.volume_x } else { icons.volume_2 }}
+        on.click={sound.toggle()}
+      />
       <Tool label="New choir" icon={icons.dices} on.click={concerts.open_new_choir()}/>
     </div>
   </header>

@@ -6,6 +6,7 @@ import ./forecast { Forecast, estimate }
 import ./game { Move }
 import ./playback { Playback }
 import ./show { Cue }
+import ./sound
 
 pub var chosen: Seat? = none
 var hovered: Seat? = none
@@ -70,7 +71,9 @@ pub fn yawn(seat: Seat) {
 
 // Gives a singer a peppermint, or takes it back.
 pub fn toggle_mint(seat: Seat) {
-  if @can_move and concerts.play(mint_move(seat)) { show.clear() }
+  if not @can_move or not concerts.play(mint_move(seat)) { return }
+  show.clear()
+  sound.peppermint()
 }
 
 pub fn mint_move(seat: Seat) -> Move {

@@ -1,9 +1,10 @@
 // Plays out what has already been decided: a yawn, the final chord, or a replay. Nothing here can
 // change the game, so a show can be cut short at any moment.
 import ./chain { Chain }
-import ./choir { Row, row_count }
+import ./choir { Faces, Row, row_count }
 import ./game { Game }
 import ./playback { Playback }
+import ./sound
 
 const yawn_time = 750ms
 const pause_time = 550ms
@@ -29,7 +30,7 @@ pub action start(cue: Cue, concert: Game) {
   }
 
   if concert.is_over() {
-    if cue != :replay { await sing_final_chord() }
+    if cue != :replay { await sing_final_chord(concert.choir.faces) }
     await replay_longest_chain(concert)
   }
 
@@ -44,22 +45,26 @@ pub fn clear() {
 }
 
 fn play_back(chain: Chain, pause: Duration) {
-  for at in 0..chain.links.size {
+  for at, link in chain.links {
     @playback = Playback { chain, landed: at, is_rolling: true }
+    sound.yawn(link.seat)
     await sleep(yawn_time)
     @playback = Playback { chain, landed: at + 1, is_rolling: false }
+    sound.land(link.seat, link.rolled)
     await sleep(pause)
   }
 }
 
-fn sing_final_chord() {
+fn sing_final_chord(faces: Faces) {
   @playback = none
   for row in 0..row_count {
     @scene = :scoring(Row(row))
+    sound.sing_row(faces, Row(row))
     await sleep(row_time)
   }
 
   @scene = :chord
+  sound.sing_chord(faces)
   await sleep(chord_time)
 }
 
