@@ -7,6 +7,7 @@ import widgets/toasts
 import ./chart { Chart }
 import ./concerts
 import ./help { Help }
+import ./history { History }
 import ./keys { Shortcut }
 import ./podium { Podium }
 import ./review { Review }
@@ -19,6 +20,7 @@ import ./stage { Stage }
 const config = site.Config { base: "./" }
 
 var shows_help = false
+var shows_history = false
 var listener = shortcuts.Listener()
 
 view Page() {
@@ -39,6 +41,7 @@ view Page() {
       <Wings/>
     </main>
     if @shows_help { <Help on.close={@shows_help = false}/> }
+    if @shows_history { <History on.close={@shows_history = false}/> }
     <dialog.ConfirmDialog/>
     <toasts.ToastList/>
   </div>
@@ -66,6 +69,7 @@ view Header() {
         icon={if sound.is_muted { icons.volume_x } else { icons.volume_2 }}
         on.click={sound.toggle()}
       />
+      <Tool label="Your concerts" icon={icons.scroll_text} on.click={@shows_history = true}/>
       <Tool label="New choir" icon={icons.dices} on.click={concerts.open_new_choir()}/>
     </div>
   </header>

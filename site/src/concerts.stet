@@ -18,6 +18,7 @@ live asked_for: ChoirNumber? = parse_number(router.query("choir") else "")
 
 pub live is_address_wrong = router.query("choir") is not none and @asked_for is none
 pub live number: ChoirNumber = @asked_for else @tonight
+pub live entries = @saved.value.entries
 pub live current = @saved.value.concert(@number)
 
 // The understudy plays only afterward, since its score would hint at the rolls to come.
@@ -37,6 +38,6 @@ pub fn link() -> Text {
   "{window.location.origin}{window.location.pathname}?choir={@number}"
 }
 
-pub fn title(of: ChoirNumber) -> Text {
+pub fn title(of: Int) -> Text {
   if of == @tonight { "Tonight’s choir" } else { "Choir {of}" }
 }
