@@ -1,19 +1,12 @@
-// Most page tests use choir 1. These are its deal, and what each seat would roll in each yawn:
-//
-//     deal  54435 11364 66654 61311
-//     1     25614 51511 62512 62245
-//     2     33561 34252 13151 45644
-//     3     23562 12532 44511 34634
-//     4     33613 23456 66364 14314
-//     5     62232 12115 14232 55652
-//     6     65523 45354 11265 51661
-import test_tabs { BrowserTab, css, open_tab, wait }
-import ./page_helpers { count_in_seats, dice, has_left, narration, score, seat, start_yawn }
+import test_tabs { BrowserTab, css, wait }
+import ./page_helpers {
+  count_in_seats, dice, has_left, narration, open_choir_one, score, seat, start_yawn,
+}
 
 with test_tabs
 
 test "the stage shows each die, each row's harmony, and who is singing it" {
-  tab = open_tab("/?choir=1")
+  tab = open_choir_one()
   expect dice(tab) == "54435 11364 66654 61311"
   expect count_in_seats(tab, ".note") == "11101 11000 11100 01011"
   expect tab.texts(css(".plaque")) == [
@@ -26,7 +19,7 @@ test "the stage shows each die, each row's harmony, and who is singing it" {
 }
 
 test "choosing a singer spends nothing, and the button makes them yawn" {
-  tab = open_tab("/?choir=1")
+  tab = open_choir_one()
   expect tab.is_disabled("Yawn")
   tab.click(seat(0))
   tab.click(seat(7))
@@ -38,7 +31,7 @@ test "choosing a singer spends nothing, and the button makes them yawn" {
 }
 
 test "a chain is shown one die at a time, with nothing given away early" {
-  tab = open_tab("/?choir=1")
+  tab = open_choir_one()
   start_yawn(tab, 15)
   expect narration(tab) == "Bruno yawns…" and tab.count(css(".hop")) == 0
   wait(1s)
@@ -57,7 +50,7 @@ test "a chain is shown one die at a time, with nothing given away early" {
 }
 
 test "presses during a yawn spend nothing" {
-  tab = open_tab("/?choir=1")
+  tab = open_choir_one()
   start_yawn(tab, 15)
   start_yawn(tab, 15)
   start_yawn(tab, 3)
@@ -66,7 +59,7 @@ test "presses during a yawn spend nothing" {
 }
 
 test "a peppermint stops a chain, and is eaten once there's been a yawn" {
-  tab = open_tab("/?choir=1")
+  tab = open_choir_one()
   tab.click(seat(11))
   tab.click("Give a peppermint")
   expect count_in_seats(tab, ".peppermint") == "00000 00000 01000 00000"
@@ -81,7 +74,7 @@ test "a peppermint stops a chain, and is eaten once there's been a yawn" {
 }
 
 test "a protected singer can't be made to yawn until the peppermint is taken back" {
-  tab = open_tab("/?choir=1")
+  tab = open_choir_one()
   tab.right_click(seat(0))
   start_yawn(tab, 0)
   expect tab.is_disabled("Make Sasha yawn") and has_left(tab, "6 yawns")
@@ -90,7 +83,7 @@ test "a protected singer can't be made to yawn until the peppermint is taken bac
 }
 
 test "there's no fourth peppermint, and none can be given during a yawn" {
-  tab = open_tab("/?choir=1")
+  tab = open_choir_one()
   start_yawn(tab, 15)
   tab.right_click(seat(11))
   wait(5s)
@@ -107,7 +100,7 @@ fn risks(tab: BrowserTab) -> List<(Int, Text)> {
 }
 
 test "the shading and the figures are those of the chosen singer" {
-  tab = open_tab("/?choir=1")
+  tab = open_choir_one()
   expect risks(tab).is_empty()
   for number in [2, 5, 6] { tab.right_click(seat(number)) }
   tab.click(seat(0))
@@ -125,7 +118,7 @@ test "the shading and the figures are those of the chosen singer" {
 }
 
 test "the shading follows the pointer, and goes back to the chosen singer" {
-  tab = open_tab("/?choir=1")
+  tab = open_choir_one()
   tab.click(seat(0))
   shaded = risks(tab)
   tab.hover(seat(19))
@@ -135,7 +128,7 @@ test "the shading follows the pointer, and goes back to the chosen singer" {
 }
 
 test "looking at every forecast doesn't change the real rolls" {
-  tab = open_tab("/?choir=1")
+  tab = open_choir_one()
   for number in 0..20 { tab.click(seat(number)) }
   start_yawn(tab, 15)
   expect risks(tab).is_empty()
@@ -144,7 +137,7 @@ test "looking at every forecast doesn't change the real rolls" {
 }
 
 test "the chart gives each harmony's points, and marks the rows that have it" {
-  tab = open_tab("/?choir=1")
+  tab = open_choir_one()
   expect tab.texts(css(".chart li")) == [
     "Unison 50", "Quartet 30", "Full scale 25", "Full house 20", "Melody 14", "Trio T B 10",
     "Two duets S 7", "Phrase 4", "Duet A 2",

@@ -1,5 +1,7 @@
 import test_tabs { css, open_blank_tab, open_tab, role, wait }
-import ./page_helpers { count_in_seats, dice, has_left, narration, seat, start_yawn }
+import ./page_helpers {
+  count_in_seats, dice, has_left, narration, open_choir_one, seat, start_yawn,
+}
 
 with test_tabs
 
@@ -21,7 +23,7 @@ test "an address that names no choir says so" {
 }
 
 test "a reload in the middle of a yawn neither loses it nor takes it back" {
-  tab = open_tab("/?choir=1")
+  tab = open_choir_one()
   tab.right_click(seat(0))
   start_yawn(tab, 15)
   tab.reload()
@@ -29,7 +31,7 @@ test "a reload in the middle of a yawn neither loses it nor takes it back" {
 }
 
 test "a new choir stops the old one's show, and Back returns to that game" {
-  tab = open_tab("/?choir=1")
+  tab = open_choir_one()
   start_yawn(tab, 15)
   tab.click("New choir")
   dealt = dice(tab)
@@ -41,7 +43,7 @@ test "a new choir stops the old one's show, and Back returns to that game" {
 }
 
 test "two tabs share one concert, and its six yawns" {
-  (one, other) = (open_tab("/?choir=1"), open_tab("/?choir=1"))
+  (one, other) = (open_choir_one(), open_choir_one())
   for _ in 0..4 {
     start_yawn(one, 7)
     start_yawn(other, 4)
@@ -53,7 +55,7 @@ test "two tabs share one concert, and its six yawns" {
 }
 
 test "a question that's left open doesn't end another choir's concert" {
-  tab = open_tab("/?choir=1")
+  tab = open_choir_one()
   tab.click("New choir")
   tab.click("Sing the final chord now")
   expect tab.is_visible("Sing it")
@@ -62,7 +64,7 @@ test "a question that's left open doesn't end another choir's concert" {
 }
 
 test "saved moves that break the rules are passed over, and nonsense is ignored" {
-  tab = open_tab("/?choir=1")
+  tab = open_choir_one()
   tab.right_click(seat(0))
   stored = tab.stored(:local, "concerts") else panic("nothing was saved")
   (_, some(rest)) = stored.cut_text(`"moves":[`) else panic("no moves were saved")
@@ -77,7 +79,7 @@ test "saved moves that break the rules are passed over, and nonsense is ignored"
 }
 
 test "the game goes on when nothing can be saved" {
-  tab = open_tab("/?choir=1")
+  tab = open_choir_one()
   tab.set_storage_full(true)
   start_yawn(tab, 15)
   wait(5s)

@@ -1,10 +1,10 @@
-import test_tabs { css, open_tab, wait }
-import ./page_helpers { dice, play_six_yawns, seat }
+import test_tabs { css, wait }
+import ./page_helpers { dice, open_choir_one, play_six_yawns, seat }
 
 with test_tabs
 
 test "past concerts are listed with the latest first, and each can be opened again" {
-  tab = open_tab("/?choir=1")
+  tab = open_choir_one()
   play_six_yawns(tab)
   wait(30s)
 
@@ -18,7 +18,7 @@ test "past concerts are listed with the latest first, and each can be opened aga
 }
 
 test "an empty list says so, and leads to tonight's choir" {
-  tab = open_tab("/?choir=1")
+  tab = open_choir_one()
   tab.click("Your concerts")
   expect tab.is_visible("Make a singer yawn, and your first concert will be here.")
   tab.click("Go to tonight’s choir")

@@ -1,5 +1,5 @@
-import test_tabs { open_tab, role, wait }
-import ./page_helpers { count_in_seats, dice, has_left, narration, seat }
+import test_tabs { role, wait }
+import ./page_helpers { count_in_seats, dice, has_left, narration, open_choir_one, seat }
 
 with test_tabs
 
@@ -11,7 +11,7 @@ expect seat_after("ArrowRight", 4) == 4 and seat_after("ArrowDown", 17) == 17
 expect seat_after("a", 7) is none
 
 test "a turn can be played from the keyboard" {
-  tab = open_tab("/?choir=1")
+  tab = open_choir_one()
   tab.focus(seat(0))
   for key in ["down", "down", "right", "p", "left", "down"] { tab.press(key) }
   expect count_in_seats(tab, ".peppermint") == "00000 00000 01000 00000"
@@ -22,7 +22,7 @@ test "a turn can be played from the keyboard" {
 }
 
 test "a key acts on the singer whom the podium is talking about" {
-  tab = open_tab("/?choir=1")
+  tab = open_choir_one()
   tab.click(seat(0))
   tab.hover(seat(7))
   tab.press("y")
@@ -31,7 +31,7 @@ test "a key acts on the singer whom the podium is talking about" {
 }
 
 test "holding Enter chooses a singer, but spends no yawns" {
-  tab = open_tab("/?choir=1")
+  tab = open_choir_one()
   tab.focus(seat(7))
   tab.key_down("enter")
   for _ in 0..3 { tab.key_repeat("enter") }
@@ -42,7 +42,7 @@ test "holding Enter chooses a singer, but spends no yawns" {
 }
 
 test "no key plays the game while the rules are open" {
-  tab = open_tab("/?choir=1")
+  tab = open_choir_one()
   tab.click(seat(7))
   tab.press("?")
   expect tab.is_visible(role(:dialog, "How to play"))

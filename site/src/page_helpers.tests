@@ -1,4 +1,22 @@
-import test_tabs { BrowserTab, css, role, wait }
+import test_tabs { BrowserTab, css, open_blank_tab, role, wait }
+
+// Most page tests use choir 1. These are its deal, and what each seat would roll in each yawn:
+//
+//     deal  54435 11364 66654 61311
+//     1     25614 51511 62512 62245
+//     2     33561 34252 13151 45644
+//     3     23562 12532 44511 34634
+//     4     33613 23456 66364 14314
+//     5     62232 12115 14232 55652
+//     6     65523 45354 11265 51661
+//
+// The sound is turned off, since a page that makes any has to be tested in Chromium, which is slow.
+pub fn open_choir_one() -> BrowserTab {
+  tab = open_blank_tab()
+  tab.store(:local, "muted", "true")
+  tab.visit("/?choir=1")
+  tab
+}
 
 // A digit for each seat, in rows, as in "54435 11364 66654 61311".
 pub fn count_in_seats(tab: BrowserTab, selector: Str) -> Text {

@@ -1,6 +1,6 @@
-import test_tabs { becomes_true, css, open_tab, wait }
+import test_tabs { becomes_true, css, wait }
 import ./page_helpers {
-  count_in_seats, dice, has_left, narration, play_six_yawns, score, start_yawn,
+  count_in_seats, dice, has_left, narration, open_choir_one, play_six_yawns, score, start_yawn,
 }
 
 with test_tabs
@@ -16,7 +16,7 @@ const final_program: List<Text> = [
 ]
 
 test "after the sixth yawn the rows are scored in turn, and the longest chain is replayed" {
-  tab = open_tab("/?choir=1")
+  tab = open_choir_one()
   play_six_yawns(tab)
   expect tab.count(css(".program")) == 0
   expect becomes_true(5s, () => narration(tab) == "The altos sing a run of three, for 4.")
@@ -37,7 +37,7 @@ test "after the sixth yawn the rows are scored in turn, and the longest chain is
 }
 
 test "a replay can be watched again, and skipping it puts the final dice back" {
-  tab = open_tab("/?choir=1")
+  tab = open_choir_one()
   play_six_yawns(tab)
   wait(3s)
   tab.click("Skip")
@@ -51,7 +51,7 @@ test "a replay can be watched again, and skipping it puts the final dice back" {
 }
 
 test "ending early asks first, and with no yawns there's nothing to replay" {
-  tab = open_tab("/?choir=1")
+  tab = open_choir_one()
   tab.click("Sing the final chord now")
   expect tab.is_visible("That ends the concert, with 6 yawns unused.")
   tab.click("Keep playing")

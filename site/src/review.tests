@@ -1,11 +1,11 @@
-import test_tabs { css, open_tab, wait }
-import ./page_helpers { has_left, narration, play_six_yawns }
+import test_tabs { css, wait }
+import ./page_helpers { has_left, narration, open_choir_one, play_six_yawns }
 import ./understudy
 
 with test_tabs
 
 test "the review compares the score, lists the yawns, and offers the choir to a friend" {
-  tab = open_tab("/?choir=1")
+  tab = open_choir_one()
   expect tab.count(css(".figures")) == 0
   play_six_yawns(tab)
   wait(30s)
