@@ -139,7 +139,33 @@ test "looking at every forecast doesn't change the real rolls" {
 test "the chart gives each harmony's points, and marks the rows that have it" {
   tab = open_choir_one()
   expect tab.texts(css(".chart li")) == [
-    "Unison 50", "Quartet 30", "Full scale 25", "Full house 20", "Melody 14", "Trio T B 10",
-    "Two duets S 7", "Phrase 4", "Duet A 2",
+    "Unison five alike 50",
+    "Quartet four alike 30",
+    "Full scale a run of five 25",
+    "Full house a trio and a pair 20",
+    "Melody a run of four 14",
+    "Trio three alike T B 10",
+    "Two duets two pairs S 7",
+    "Phrase a run of three 4",
+    "Duet a pair A 2",
   ]
+}
+
+test "the page fits a phone, and a finger can play it" {
+  set_time_limit(120s)
+  tab = open_choir_one()
+  tab.resize(360, 700)
+  tab.tap(seat(7))
+  expect narration(tab) == "If Alba yawns…" and has_left(tab, "6 yawns")
+  expect not tab.overflows_horizontally(css("html"))
+    and not tab.overflows_horizontally(css(".plaque"))
+  button = tab.bounding_box("Make Alba yawn")
+  expect button.y + button.height <= 700.0
+  tab.tap(seat(7))
+  expect has_left(tab, "5 yawns")
+}
+
+test "random presses break nothing" {
+  set_time_limit(120s)
+  open_choir_one().run_random_steps(60)
 }

@@ -2,11 +2,13 @@
 ul { display: grid; gap: 2px; margin: 0; padding: 0; list-style: none }
 li { display: flex; align-items: center; gap: 4px; margin: 0; padding: 3px 10px 3px 6px; border-radius: 7px; font-size: 0.92rem }
 .held { background: var(--panel) }
-svg { flex: none; width: 108px; margin-right: 8px }
-.title { margin-right: 4px }
+svg { flex: none; width: 108px; margin-right: 4px }
+.title { margin-right: 4px; white-space: nowrap }
+small { color: var(--muted-foreground) }
 b { margin-left: auto; color: var(--gold) }
 
 .holder {
+  flex: none;
   width: 18px;
   border-radius: 50%;
   background: var(--section-color);

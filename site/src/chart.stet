@@ -23,12 +23,12 @@ pub view Chart(choir: Choir) {
       for harmony in Harmony.all {
         rows = rows_with(choir, harmony)
         <li class.held={not rows.is_empty()}>
-          <svg viewBox="-38 -38 380 78" role="img" aria-label={harmony.meaning}>
+          <svg viewBox="-38 -38 380 78" aria-hidden="true">
             for i, face in example(harmony) key i {
               <g transform="translate({i * 76} 0)"><Die face={face}/></g>
             }
           </svg>
-          <span class="title">"{harmony.title} "</span>
+          <span class="title">"{harmony.title} " <small>"{harmony.meaning} "</small></span>
           for row in rows {
             <span class="holder row-{row}" title={cast.section(row)}>
               "{cast.section(row).first_bytes(1)} "

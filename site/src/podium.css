@@ -5,3 +5,12 @@
 .moves { display: grid; grid-auto-columns: 1fr; grid-auto-flow: column; gap: 8px; margin-top: auto }
 .moves button { min-height: 44px; padding-inline: 6px; font-weight: 700 }
 .moves .mint:enabled { color: var(--mint) }
+
+/* The verdict takes two lines, and nothing should move when it arrives. */
+.finale .narration { min-height: 2.6em }
+
+/* On a short phone the buttons stay in reach while the stage is in view. */
+@media (width < 880px) {
+  .podium { padding: 12px }
+  .moves:has(:enabled) { position: sticky; bottom: 0; margin-bottom: -8px; padding: 8px 0; background: var(--panel) }
+}

@@ -9,7 +9,7 @@ import ./show
 import ./words
 
 pub view Podium() {
-  <section class="podium" aria-label="Podium">
+  <section class="podium" class.finale={session.shows_program} aria-label="Podium">
     <p class="narration" role="status">{@narration}</p>
     if session.shows_program {
       <Program/>
@@ -54,7 +54,7 @@ fn about(seat: Seat) -> Text {
 
 view Hint() {
   <p class="hint">
-    "Yawns are catching: any neighbor showing the number that was just rolled rerolls too, and may pass it on. A peppermint keeps a die safe for the rest of the concert."
+    "Press one to see the odds, and again to make them yawn. Yawns are catching: any neighbor showing the number that was just rolled rerolls too, and may pass it on. A peppermint keeps a die safe for the rest of the concert."
   </p>
 }
 

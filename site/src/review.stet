@@ -14,7 +14,7 @@ pub view Review() {
     <div><dt>"The understudy"</dt><dd>{concerts.rival_score else 0}</dd></div>
   </dl>
   <p class="aside">
-    "The understudy is a computer, which had the same dice and the same forecasts."
+    "The understudy is a computer that conducted this choir too, without peeking at the rolls."
   </p>
   <div class="onward">
     <button class="primary" on.click={concerts.open_new_choir()}>"Conduct another"</button>
@@ -23,7 +23,7 @@ pub view Review() {
   <ol class="yawns" aria-label="Yawn by yawn">
     for i, chain in concerts.current.chains key i {
       <li>
-        <span>{chain.links.map(link => "{cast.name(link.seat)}").join(" › ")}</span>
+        <span>{chain.links.map(link => "{cast.name(link.seat)}").join(", ")}</span>
         " "
         <b>{words.signed(F64(scoring.change_from(chain)))}</b>
       </li>

@@ -13,7 +13,7 @@ test "the review compares the score, lists the yawns, and offers the choir to a 
   expect tab.texts(css(".figures dd")) == ["29", "23", "{rival}"]
   expect narration(tab) == "The audience has nodded off. The understudy won by {rival - 23}."
   expect tab.texts(css(".yawns li"))
-    == ["Alba +2", "Sofia −3", "Suki › Asha ±0", "Titus › Toby › Bo ±0", "Boris −8", "Sasha +3"]
+    == ["Alba +2", "Sofia −3", "Suki, Asha ±0", "Titus, Toby, Bo ±0", "Boris −8", "Sasha +3"]
 
   tab.click("Challenge a friend")
   copied = tab.copied() else ""

@@ -4,8 +4,8 @@ dd { margin: 0 }
 
 .score { min-width: 1.5em; color: var(--gold); font: 700 2.6rem / 36px var(--font-heading) }
 .tokens { display: flex; align-items: center; gap: 3px; height: 36px }
-.tokens svg { width: 26px; transition: opacity 0.4s, scale 0.4s }
-.tokens .mint-token { width: 32px }
+.tokens svg { width: min(26px, 6vw); transition: opacity 0.4s, scale 0.4s }
+.tokens .mint-token { width: min(32px, 7.5vw) }
 .spent { opacity: 0.18; scale: 0.75 }
 
 .yawn-token circle { fill: var(--drowsy) }

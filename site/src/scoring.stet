@@ -6,16 +6,16 @@ pub type Hand = [Face; row_size]
 
 // They're listed from best to worst. A match pays more than a run of its size, since a die that
 // rolls its neighbor's number sets that neighbor off.
-pub table Harmony | title: Str   | meaning: Str             | points: Int {
-  unison          | "Unison"     | "five alike"             | 50
-  quartet         | "Quartet"    | "four alike"             | 30
-  full_scale      | "Full scale" | "a run of five"          | 25
-  full_house      | "Full house" | "three alike and a pair" | 20
-  melody          | "Melody"     | "a run of four"          | 14
-  trio            | "Trio"       | "three alike"            | 10
-  two_duets       | "Two duets"  | "two pairs"              | 7
-  phrase          | "Phrase"     | "a run of three"         | 4
-  duet            | "Duet"       | "a pair"                 | 2
+pub table Harmony | title: Str   | meaning: Str        | points: Int {
+  unison          | "Unison"     | "five alike"        | 50
+  quartet         | "Quartet"    | "four alike"        | 30
+  full_scale      | "Full scale" | "a run of five"     | 25
+  full_house      | "Full house" | "a trio and a pair" | 20
+  melody          | "Melody"     | "a run of four"     | 14
+  trio            | "Trio"       | "three alike"       | 10
+  two_duets       | "Two duets"  | "two pairs"         | 7
+  phrase          | "Phrase"     | "a run of three"    | 4
+  duet            | "Duet"       | "a pair"            | 2
 }
 
 pub fn hand_in(faces: Faces, row: Row) -> Hand {

@@ -2,7 +2,7 @@
   container-type: inline-size;
   position: relative;
   padding: 2% 5% 0;
-  border-radius: 64px 64px 12px 12px;
+  border-radius: 9% 9% 12px 12px;
   background:
     radial-gradient(90% 60% at 50% 0%, #ffd98a30, transparent),
     repeating-linear-gradient(90deg, #261a48, #32235c 3%, #261a48 6.25%);
