@@ -169,3 +169,11 @@ test "random presses break nothing" {
   set_time_limit(120s)
   open_choir_one().run_random_steps(60)
 }
+
+test "a right-click's peppermint shows at once in the chosen singer's forecast" {
+  tab = open_choir_one()
+  tab.click(seat(0))
+  expect risks(tab).any(((number, _)) => number == 1)
+  tab.right_click(seat(1))
+  expect narration(tab) == "If Sasha yawns…" and risks(tab).all(((number, _)) => number != 1)
+}

@@ -38,6 +38,6 @@ pub fn link() -> Text {
   "{window.location.origin}{window.location.pathname}?choir={@number}"
 }
 
-pub fn title(of: Int) -> Text {
+pub fn title(of: ChoirNumber) -> Text {
   if of == @tonight { "Tonight’s choir" } else { "Choir {of}" }
 }

@@ -6,13 +6,14 @@ import ./concerts
 import ./diary { Entry }
 import ./game { replay }
 
-data Line { number: Int, score: Int, longest_chain: Int, state: Text }
+data Line { number: Int, title: Text, score: Int, longest_chain: Int, state: Text }
 Line is fields.Fields
 
 fn line_for(entry: Entry) -> Line {
   concert = replay(entry.number, entry.moves)
   Line {
     number: entry.number,
+    title: concerts.title(entry.number),
     score: concert.score(),
     longest_chain: concert.chains.map(chain => chain.links.size).max() else 0,
     state: if concert.is_over() {
@@ -25,7 +26,7 @@ fn line_for(entry: Entry) -> Line {
 
 pub view History(on.close) {
   live columns = [
-    data_table.column("number", "Choir"),
+    data_table.column("title", "Choir"),
     data_table.column("state", "Progress"),
     data_table.column("longest_chain", "Longest chain", numeric: true),
     data_table.column("score", "Score", numeric: true),
@@ -38,15 +39,12 @@ pub view History(on.close) {
     <data_table.Table
       table={@table}
       label="Concerts"
-      cards={false}
       empty="Make a singer yawn, and your first concert will be here."
       style.max-height="55vh"
     >
       view cell(line, field) {
-        if field == "number" {
-          <a class="row-link" href="?choir={line.number}" on.click={on.close()}>
-            {concerts.title(line.number)}
-          </a>
+        if field == "title" {
+          <a class="row-link" href="?choir={line.number}" on.click={on.close()}>{line.title}</a>
         } else {
           "{@table.cell_text(line, field)}"
         }

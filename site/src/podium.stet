@@ -16,7 +16,7 @@ pub view Podium() {
     } else {
       if session.outlook is some(forecast) {
         <Outlook forecast={forecast}/>
-      } else if session.trail is none {
+      } else if session.trail is none and session.considered is none {
         <Hint/>
       }
       <Moves/>

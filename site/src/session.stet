@@ -19,18 +19,18 @@ pub live shows_program = concerts.current.is_over() and show.scene != :yawning
 
 // The singer whom the podium is talking about. The buttons are off the stage, so by the time the
 // pointer reaches them, this is the chosen singer again.
-pub live considered: Seat? = if not @can_move {
-  none
-} else if @hovered is none {
-  @chosen
-} else {
-  @hovered
-}
-
+pub live considered: Seat? = if @can_move { pointed_or_chosen() } else { none }
 pub live outlook: Forecast? = forecast_for(concerts.current.choir, @considered)
 
 // The trail of the last yawn makes way for the shading of the next.
 pub live trail: Playback? = if @considered is none { show.playback } else { none }
+
+// A protected singer has no forecast, so pointing at one leaves the chosen singer's in view. That
+// shows at once what a right-click's peppermint has done for it.
+fn pointed_or_chosen() -> Seat? {
+  pointed = @hovered else return @chosen
+  if concerts.current.choir.has_mint[pointed] { @chosen else pointed } else { pointed }
+}
 
 fn forecast_for(choir: Choir, considered: Seat?) -> Forecast? {
   seat = try considered

@@ -41,13 +41,13 @@ pub fn row_verdict(choir: Choir, row: Row) -> Text {
 
 // `lead` is the player's score less the understudy's.
 pub fn verdict(lead: Int) -> Text {
-  if lead >= 15 {
+  if lead >= 20 {
     return "A standing ovation! You beat the understudy by {lead}."
   }
 
   if lead > 0 { return "Bravo! You beat the understudy by {lead}." }
   if lead == 0 { return "Perfectly in tune: you tied with the understudy." }
-  if lead > -15 { return "Polite applause. The understudy won by {-lead}." }
+  if lead > -20 { return "Polite applause. The understudy won by {-lead}." }
   "The audience has nodded off. The understudy won by {-lead}."
 }
 
