@@ -66,6 +66,14 @@ pub fn Game.play(edit self, move: Move) -> Bool {
   claim result == before.allows(move)
   claim if before.is_over() or not result { identical(self, before) }
 
+  // Until the concert ends, anyone without a peppermint can be made to yawn.
+  claim if move is :yawn(seat) {
+    result
+      == (before.chains.size < 6
+        and not before.has_finished_early
+        and not before.choir.has_mint[seat])
+  }
+
   // A yawn adds one chain, which starts at the chosen die and is all that changes the choir.
   claim if result and move is :yawn(first) {
     @chains == before.chains + [spread(before.choir, first, real_rolls(@number, @chains.size))]
@@ -74,6 +82,15 @@ pub fn Game.play(edit self, move: Move) -> Bool {
 
   claim if move is not :yawn(_) {
     @choir.faces == before.choir.faces and @chains == before.chains
+  }
+
+  // A peppermint comes or goes only where the player asks.
+  claim every seat: Seat {
+    @choir.has_mint[seat] == match move {
+      :give_mint(to) if result and to == seat => true
+      :take_mint(from) if result and from == seat => false
+      else => before.choir.has_mint[seat]
+    }
   }
 
   // Whatever the move, a protected die keeps its number, and an eaten peppermint stays.

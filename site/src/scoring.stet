@@ -47,6 +47,9 @@ pub fn harmony_of(hand: Hand) -> Harmony {
 }
 
 pub fn total(faces: Faces) -> Int {
+  claim result
+    == row_points(faces, 0) + row_points(faces, 1) + row_points(faces, 2) + row_points(faces, 3)
+
   var points = 0
   for row in 0..row_count { points += harmony_of(hand_in(faces, row)).points }
   points
@@ -90,6 +93,8 @@ fn longest_run(hand: Hand) -> Run {
 
   longest
 }
+
+spec fn row_points(faces: Faces, row: Row) -> Int { harmony_of(hand_in(faces, row)).points }
 
 // What each harmony means, as the page explains it.
 spec fn holds(hand: Hand, harmony: Harmony) -> Bool {
