@@ -177,3 +177,25 @@ test "a right-click's peppermint shows at once in the chosen singer's forecast" 
   tab.right_click(seat(1))
   expect narration(tab) == "If Sasha yawns…" and risks(tab).all(((number, _)) => number != 1)
 }
+
+// In choir 26, Alba rolls a 6, and has a 6 to her left and another below her.
+test "a yawn that forks has an arrow to each singer who caught it" {
+  tab = open_choir_one()
+  tab.visit("/?choir=26")
+  start_yawn(tab, 7)
+  wait(1s)
+  expect narration(tab) == "Alba rolls a 6. Amara and Toby catch it!"
+  expect tab.attribute(css(".hop:first-child"), "transform") == "translate(300 252) rotate(180)"
+  expect tab.attribute(css(".hop:last-child"), "transform")
+    == "translate(300 252) rotate(90) scale(1 -1)"
+}
+
+test "spent yawns and peppermints fade, and the chosen singer's neighbors look sleepy" {
+  tab = open_choir_one()
+  start_yawn(tab, 7)
+  wait(2s)
+  for number in [0, 1] { tab.right_click(seat(number)) }
+  expect tab.count(css(".yawn-token.spent")) == 1 and tab.count(css(".mint-token.spent")) == 2
+  tab.click(seat(6))
+  expect count_in_seats(tab, ".drowsy") == "00000 10100 01000 00000"
+}

@@ -87,3 +87,12 @@ test "the game goes on when nothing can be saved" {
   wait(5s)
   expect dice(tab) == "54435 11364 62154 61311" and has_left(tab, "4 yawns")
 }
+
+test "a move in another tab replaces the trail that's showing" {
+  (one, other) = (open_choir_one(), open_choir_one())
+  start_yawn(one, 15)
+  wait(5s)
+  start_yawn(other, 12)
+  wait(5s)
+  expect dice(one) == "54435 11364 62154 61311"
+}

@@ -21,9 +21,11 @@ test "after the sixth yawn the rows are scored in turn, and the longest chain is
   expect tab.count(css(".program")) == 0
   expect becomes_true(5s, () => narration(tab) == "The altos sing a run of three, for 4.")
   expect tab.texts(css(".program li")) == final_program[..2]
+  expect tab.texts(css(".riser:not(.offstage) .section")) == ["Altos"]
 
   expect becomes_true(10s, () => tab.is_visible("Replay of yawn 4"))
   expect dice(tab) == "54461 11534 66654 61311" and score(tab) == "23"
+  expect tab.count(css(".place.offstage")) == 17 and tab.count(css("#seat-13.offstage")) == 0
   expect becomes_true(10s, () => narration(tab) == "Bo rolls a 3. Nobody catches it.")
   expect dice(tab) == "54461 11534 66364 61311"
   expect count_in_seats(tab, ".turn") == "00000 00000 00110 00100"
@@ -61,4 +63,14 @@ test "ending early asks first, and with no yawns there's nothing to replay" {
   wait(10s)
   expect tab.texts(css(".total")) == ["Final chord 29"] and not tab.is_visible("Replay")
   expect has_left(tab, "6 yawns")
+}
+
+test "a concert in which no yawn spread says so" {
+  tab = open_choir_one()
+  start_yawn(tab, 7)
+  wait(2s)
+  tab.click("Sing the final chord now")
+  tab.click("Sing it")
+  tab.click("Skip")
+  expect tab.is_visible("No yawn was caught all night.")
 }
