@@ -1,5 +1,12 @@
 /* The stage is about square, so the window's height decides how wide it can be. */
-.hall { --stage-width: clamp(480px, (100dvh - 100px) * 1.02, 860px); max-width: calc(var(--stage-width) + 470px); margin: 0 auto; padding: 0 20px 24px; background: none; outline: none }
+.hall {
+  --stage-width: clamp(480px, (100dvh - 100px) * 1.02, 860px);
+  max-width: calc(var(--stage-width) + 470px);
+  margin: 0 auto;
+  padding: 0 20px 24px;
+  background: none;
+  outline: none;
+}
 
 header { display: flex; align-items: center; justify-content: space-between; padding: 14px 0 }
 hgroup { display: flex; flex-direction: row; align-items: baseline; gap: 12px; white-space: nowrap }

@@ -1,6 +1,22 @@
-.chart h2 { margin: 0 0 6px; color: var(--muted-foreground); font: 0.85rem var(--font-sans); letter-spacing: 0 }
+.chart h2 {
+  margin: 0 0 6px;
+  color: var(--muted-foreground);
+  font: 0.85rem var(--font-sans);
+  letter-spacing: 0;
+}
+
 ul { display: grid; gap: 2px; margin: 0; padding: 0; list-style: none }
-li { display: flex; align-items: center; gap: 4px; margin: 0; padding: 3px 10px 3px 6px; border-radius: 7px; font-size: 0.92rem }
+
+li {
+  display: flex;
+  align-items: center;
+  gap: 4px;
+  margin: 0;
+  padding: 3px 10px 3px 6px;
+  border-radius: 7px;
+  font-size: 0.92rem;
+}
+
 .held { background: var(--panel) }
 svg { flex: none; width: 108px; margin-right: 4px }
 .title { margin-right: 4px; white-space: nowrap }

@@ -1,4 +1,14 @@
-.podium { display: flex; flex-direction: column; gap: 10px; min-height: 240px; padding: 16px; border: 1px solid var(--panel-edge); border-radius: 14px; background: var(--panel) }
+.podium {
+  display: flex;
+  flex-direction: column;
+  gap: 10px;
+  min-height: 240px;
+  padding: 16px;
+  border: 1px solid var(--panel-edge);
+  border-radius: 14px;
+  background: var(--panel);
+}
+
 .narration { margin: 0; font: 1.2rem / 1.3 var(--font-heading) }
 .hint { margin: 0; color: var(--muted-foreground); font-size: 0.92rem; line-height: 1.4 }
 
@@ -12,5 +22,12 @@
 /* On a short phone the buttons stay in reach while the stage is in view. */
 @media (width < 880px) {
   .podium { padding: 12px }
-  .moves:has(:enabled) { position: sticky; bottom: 0; margin-bottom: -8px; padding: 8px 0; background: var(--panel) }
+
+  .moves:has(:enabled) {
+    position: sticky;
+    bottom: 0;
+    margin-bottom: -8px;
+    padding: 8px 0;
+    background: var(--panel);
+  }
 }

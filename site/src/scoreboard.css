@@ -1,5 +1,14 @@
 .scoreboard { display: flex; justify-content: space-between; gap: 12px; margin: 0 }
-dt { margin-bottom: 4px; color: var(--muted-foreground); font-size: 0.72rem; font-weight: 700; letter-spacing: 0.1em; text-transform: uppercase }
+
+dt {
+  margin-bottom: 4px;
+  color: var(--muted-foreground);
+  font-size: 0.72rem;
+  font-weight: 700;
+  letter-spacing: 0.1em;
+  text-transform: uppercase;
+}
+
 dd { margin: 0 }
 
 .score { min-width: 1.5em; color: var(--gold); font: 700 2.6rem / 36px var(--font-heading) }

@@ -17,7 +17,13 @@
 @media (prefers-reduced-motion: no-preference) {
   .singing .head { animation: sway 3.2s calc(var(--seat) * -0.23s) ease-in-out infinite }
   .yawning .head { animation: stretch 0.75s ease-in-out }
-  .yawning .mouth { transform-box: fill-box; transform-origin: center; animation: gape 0.75s ease-in-out }
+
+  .yawning .mouth {
+    transform-box: fill-box;
+    transform-origin: center;
+    animation: gape 0.75s ease-in-out;
+  }
+
   .yawning .body { animation: tumble 0.75s ease-in }
   .body, .mint { animation: land 0.3s ease-out }
   .note, .snore { animation: bob 1.6s calc(var(--seat) * -0.37s) ease-in-out infinite alternate }

@@ -12,7 +12,12 @@
 
 .chord { box-shadow: inset 0 0 140px #ffd36e90, 0 0 0 2px var(--gold), 0 0 70px #ffd36e50 }
 
-.risers { position: relative; display: grid; grid-template-rows: repeat(4, 1fr); aspect-ratio: 600 / 640 }
+.risers {
+  position: relative;
+  display: grid;
+  grid-template-rows: repeat(4, 1fr);
+  aspect-ratio: 600 / 640;
+}
 
 .riser {
   display: grid;
@@ -20,7 +25,18 @@
   min-height: 0;
 }
 
-.place { position: relative; display: block; min-height: 0; padding: 0; border-radius: 14px; background: none; opacity: 1; cursor: default; touch-action: manipulation }
+.place {
+  position: relative;
+  display: block;
+  min-height: 0;
+  padding: 0;
+  border-radius: 14px;
+  background: none;
+  opacity: 1;
+  cursor: default;
+  touch-action: manipulation;
+}
+
 .open .place { cursor: pointer }
 .open .place:hover { background: #ffffff12 }
 
@@ -66,7 +82,15 @@
   text-align: center;
 }
 
-.risk { right: 2%; bottom: 48%; padding: 0 0.35em; font-size: max(11px, 2.1cqw); background: #0d2747; color: #c9eeff; box-shadow: 0 0 0 1px var(--drowsy) }
+.risk {
+  right: 2%;
+  bottom: 48%;
+  padding: 0 0.35em;
+  font-size: max(11px, 2.1cqw);
+  background: #0d2747;
+  color: #c9eeff;
+  box-shadow: 0 0 0 1px var(--drowsy);
+}
 
 .plaque {
   grid-column: 1 / -1;
@@ -85,7 +109,14 @@
   white-space: nowrap;
 }
 
-.section { color: var(--section-color); font-size: 0.82em; font-weight: 700; letter-spacing: 0.12em; text-transform: uppercase }
+.section {
+  color: var(--section-color);
+  font-size: 0.82em;
+  font-weight: 700;
+  letter-spacing: 0.12em;
+  text-transform: uppercase;
+}
+
 .harmony { margin-left: auto; font-weight: 700 }
 .harmony small { margin-left: 0.3em; color: #e3c9a3; font-size: 0.88em; font-weight: 400 }
 .points { min-width: 1.3em; color: var(--gold); font-size: 1.25em; text-align: right }
