@@ -19,7 +19,7 @@ li {
 
 .held { background: var(--panel) }
 svg { flex: none; width: 108px; margin-right: 4px }
-.title { margin-right: 4px; white-space: nowrap }
+.title { margin-right: 4px; overflow: hidden; white-space: nowrap; text-overflow: ellipsis }
 small { color: var(--muted-foreground) }
 b { margin-left: auto; color: var(--gold) }
 

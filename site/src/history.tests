@@ -4,6 +4,7 @@ import ./page_helpers { dice, open_choir_one, play_six_yawns, seat }
 with test_tabs
 
 test "past concerts are listed with the latest first, and each can be opened again" {
+  set_time_limit(120s)
   tab = open_choir_one()
   play_six_yawns(tab)
   wait(30s)

@@ -121,6 +121,12 @@
 .harmony small { margin-left: 0.3em; color: #e3c9a3; font-size: 0.88em; font-weight: 400 }
 .points { min-width: 1.3em; color: var(--gold); font-size: 1.25em; text-align: right }
 
+/* On a small stage the badges can't shrink with the dice, so they move up to clear the pips. */
+@container (width < 460px) {
+  .turn { right: 0; bottom: 56% }
+  .risk { right: -8%; bottom: 56%; padding: 0 0.2em; line-height: 1.3 }
+}
+
 @media (prefers-reduced-motion: no-preference) {
   .points, .turn { animation: pop 0.4s ease-out }
   .chord .place { animation: swell 2.4s ease-in-out }
