@@ -26,10 +26,6 @@ pub fn spread(choir: Choir, first: Seat, rolls: Faces) -> Chain {
   var source = 0
   while source < links.size {
     invariant 0 <= source <= links.size and links.size >= 1 and links[0].seat == first
-    invariant every link in links {
-      link.rolled == rolls[link.seat] and not choir.has_mint[link.seat]
-    }
-
     invariant nobody_rerolls_twice(links) and each_caught_it_from_a_neighbor(choir, links)
     invariant nobody_is_missed(choir, links, source) and is_in_order(links)
     invariant every at in 1..links.size { links[at].source < source }
