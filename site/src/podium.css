@@ -1,4 +1,5 @@
 .podium {
+  position: relative;
   display: flex;
   flex-direction: column;
   gap: 10px;

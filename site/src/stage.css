@@ -124,7 +124,7 @@
 /* On a small stage the badges can't shrink with the dice, so they move up to clear the pips. */
 @container (width < 460px) {
   .turn { right: 0; bottom: 56% }
-  .risk { right: -8%; bottom: 56%; padding: 0 0.2em; line-height: 1.3 }
+  .risk { z-index: 1; right: -8%; bottom: 56%; padding: 0 0.2em; line-height: 1.3 }
 }
 
 @media (prefers-reduced-motion: no-preference) {
