@@ -27,7 +27,7 @@ It's written in Stet, whose pages are experimental. It has been tried only in Ch
 
 **Kept by how the code is arranged, and tested:** the risk shading neither reveals nor alters the real rolls. Those depend only on the choir's number and which yawn it is, and the function that makes them is private to game.stet. The forecast is given just the visible dice and peppermints, and has 600 trials of its own. The rolls aren't secret from someone who reads the code, or who plays the same choir in another browser.
 
-**Only tested:** all that the page draws and says, including the replay. Also how close the forecast is, the fairness of the dice, when a peppermint may be given or taken back, which dice are lit, the understudy, and saving. The tests check the notes' pitches and that every sound plays without an error, but nobody has listened to them.
+**Only tested:** all that the page draws and says, including the replay. Also which row and column each seat is in, how close the forecast is, the fairness of the dice, when a peppermint may be given or taken back, which dice are lit, the understudy, and saving. The tests check the notes' pitches and that every sound plays without an error, but nobody has listened to them.
 
 ## Where the brief was silent
 
