@@ -6,6 +6,7 @@ import widgets/shortcuts
 import widgets/toasts
 import ./chart { Chart }
 import ./concerts
+import ./game
 import ./help { Help }
 import ./history { History }
 import ./keys { Shortcut }
@@ -16,8 +17,14 @@ import ./session
 import ./show
 import ./sound
 import ./stage { Stage }
+import ./understudy
 
 const config = site.Config { base: "./" }
+
+// The real rolls come out only by dealing a choir or playing a move, and a move is played only to
+// rebuild a saved concert, or in the understudy's own. package.stet says which files may do those.
+claim never uses game.real_rolls except [game.Game.new, game.Game.play]
+claim never uses game.Game.play except [game.replay, understudy.conduct]
 
 var shows_help = false
 var shows_history = false

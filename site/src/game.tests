@@ -1,4 +1,5 @@
 import ./choir { column_of, row_of }
+import ./helpers { faces }
 
 test "there are six yawns, and nothing can be done after the last" {
   var game = Game(1)
@@ -41,6 +42,19 @@ test "the real rolls are fair, and don't repeat from turn to turn" {
   }
 
   expect counts.all(count => 900 < count < 1100) and 900 < repeats < 1100
+}
+
+// Saved concerts and shared links hold no rolls, so a change here would rewrite them all.
+test "a choir's number always gives the same rolls" {
+  expect List.filled_by(7, turn => real_rolls(1, turn)) == [
+    faces("54435 11364 66654 61311"),
+    faces("25614 51511 62512 62245"),
+    faces("33561 34252 13151 45644"),
+    faces("23562 12532 44511 34634"),
+    faces("33613 23456 66364 14314"),
+    faces("62232 12115 14232 55652"),
+    faces("65523 45354 11265 51661"),
+  ]
 }
 
 // This rerolls the dice in place, as someone would at a table.
