@@ -1,6 +1,6 @@
-import test_tabs { BrowserTab, css, wait }
+import test_tabs { css, wait }
 import ./page_helpers {
-  count_in_seats, dice, has_left, narration, open_choir_one, score, seat, start_yawn,
+  count_in_seats, dice, has_left, narration, open_choir_one, risks, score, seat, start_yawn,
 }
 
 with test_tabs
@@ -92,11 +92,6 @@ test "there's no fourth peppermint, and none can be given during a yawn" {
   expect count_in_seats(tab, ".peppermint") == "11100 00000 00000 00000"
   tab.click(seat(4))
   expect tab.is_disabled("No peppermints left") and has_left(tab, "0 peppermints")
-}
-
-fn risks(tab: BrowserTab) -> List<(Int, Text)> {
-  all = List.filled_by(20, number => (Int(number), tab.texts(css("#seat-{number} .risk")).join("")))
-  all.filter(((_, risk)) => not risk.is_empty())
 }
 
 test "the shading and the figures are those of the chosen singer" {

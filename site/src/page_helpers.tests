@@ -1,4 +1,6 @@
 import test_tabs { BrowserTab, css, open_blank_tab, role, wait }
+import ./choir { Choir }
+import ./helpers { choir_of }
 
 // Most page tests use choir 1. These are its deal, and what each seat would roll in each yawn:
 //
@@ -25,6 +27,20 @@ pub fn count_in_seats(tab: BrowserTab, selector: Str) -> Text {
 }
 
 pub fn dice(tab: BrowserTab) -> Text { count_in_seats(tab, ".pip") }
+
+pub fn choir_shown(tab: BrowserTab) -> Choir {
+  seats = List.filled_by(20, number => Int(number))
+  choir_of(
+    dice(tab),
+    mints: seats.filter(number => tab.count(css("#seat-{number} .peppermint")) > 0),
+  )
+}
+
+// Each seat that has its risk written on it, and what's written.
+pub fn risks(tab: BrowserTab) -> List<(Int, Text)> {
+  all = List.filled_by(20, number => (Int(number), tab.texts(css("#seat-{number} .risk")).join("")))
+  all.filter(((_, risk)) => not risk.is_empty())
+}
 
 pub fn seat(number: Int) -> Text { css("#seat-{number}") }
 

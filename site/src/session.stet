@@ -1,10 +1,11 @@
 // What the player is doing, and what the stage is showing.
 import widgets/dialog
-import ./choir { Choir, Seat }
+import ./choir { Seat }
 import ./concerts
-import ./forecast { Forecast, estimate }
+import ./forecast { Forecast }
 import ./game { Move }
 import ./playback { Playback }
+import ./shading
 import ./show { Cue }
 import ./sound
 
@@ -20,7 +21,7 @@ pub live shows_program = concerts.current.is_over() and show.scene != :yawning
 // The singer whom the podium is talking about. The buttons are off the stage, so by the time the
 // pointer reaches them, this is the chosen singer again.
 pub live considered: Seat? = if @can_move { pointed_or_chosen() } else { none }
-pub live outlook: Forecast? = forecast_for(concerts.current.choir, @considered)
+pub live outlook: Forecast? = shading.forecast_for(concerts.current, @considered)
 
 // The trail of the last yawn makes way for the shading of the next.
 pub live trail: Playback? = if @considered is none { show.playback } else { none }
@@ -30,11 +31,6 @@ pub live trail: Playback? = if @considered is none { show.playback } else { none
 fn pointed_or_chosen() -> Seat? {
   pointed = @hovered else return @chosen
   if concerts.current.choir.has_mint[pointed] { @chosen else pointed } else { pointed }
-}
-
-fn forecast_for(choir: Choir, considered: Seat?) -> Forecast? {
-  seat = try considered
-  if choir.has_mint[seat] { none } else { estimate(choir, seat) }
 }
 
 pub fn hover(seat: Seat?) {

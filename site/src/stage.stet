@@ -5,6 +5,7 @@ import ./concerts
 import ./keys
 import ./scoring { hand_in, harmony_of, is_singing }
 import ./session
+import ./shading
 import ./show
 import ./singer { Mood, Singer }
 import ./trail { Trail }
@@ -94,10 +95,7 @@ fn is_left_out_of_replay(seat: Seat) -> Bool {
 }
 
 // The chance, as a percentage, that this singer catches the yawn that's being considered.
-fn risk_to(seat: Seat) -> Int {
-  forecast = session.outlook else return 0
-  if forecast.first == seat { 0 } else { forecast.risk(seat) }
-}
+fn risk_to(seat: Seat) -> Int { shading.risk_to(session.outlook, seat) }
 
 // Risks seldom pass a fifth, so that gets the full shade.
 fn shade(risk: Int) -> F64 { min(1.0, F64(risk) / 20.0) }
