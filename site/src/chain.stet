@@ -21,6 +21,7 @@ pub fn spread(choir: Choir, first: Seat, rolls: Faces) -> Chain {
   claim result.before == choir and result.links[0].seat == first
   claim every link in result.links { link.rolled == rolls[link.seat] }
   claim terminates
+  claim never panics
 
   var links: List<Link> = [Link { seat: first, rolled: rolls[first], source: 0 }]
   var source = 0

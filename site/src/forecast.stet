@@ -1,7 +1,7 @@
 // Estimates what a yawn might do, by trying it many times. This file is given only the choir as it
 // shows, and has rolls of its own, so it can neither reveal the real rolls nor use them up.
 import random
-import ./chain { spread }
+import ./chain { Chain, spread }
 import ./choir { Choir, Face, Faces, Seat, seat_count }
 import ./scoring
 
@@ -46,19 +46,55 @@ pub fn estimate(choir: Choir, first: Seat, sets: Int = trial_count / 6) -> Forec
     if choir.has_mint[seat] { result.rerolls[seat] == 0 }
   }
 
+  // Each trial follows the rules of a real yawn, and counts once for each die that it rerolls.
+  claim result.first == first and result.trials == sets * 6
+  claim every seat: Seat {
+    result.rerolls[seat] == times_rerolled(choir, first, trials[..sets * 6], seat)
+  }
+
   score = scoring.total(choir.faces)
   var rerolls = [0; seat_count], changes = [0; 6]
-  for rolls in trials[..sets * 6] {
+  for done, rolls in trials[..sets * 6] {
+    invariant every seat: Seat {
+      rerolls[seat] == times_rerolled(choir, first, trials[..done], seat)
+    }
+
     chain = spread(choir, first, rolls)
-    for link in chain.links { rerolls[link.seat] += 1 }
+    spec earlier = rerolls
+    for at, link in chain.links {
+      invariant every seat: Seat {
+        rerolls[seat]
+          == earlier[seat] + if chain.links[..at].any(it => it.seat == seat) { 1 } else { 0 }
+      }
+
+      rerolls[link.seat] += 1
+    }
+
     changes[rolls[first] - 1] += scoring.total(chain.after().faces) - score
   }
 
   Forecast { first, trials: sets * 6, rerolls, changes }
 }
 
+spec fn times_rerolled(choir: Choir, first: Seat, tried: [Faces], seat: Seat) -> Int {
+  tried.count(rolls => {
+    outcome(choir, first, rolls) is some(chain) and chain.links.any(link => link.seat == seat)
+  })
+}
+
+// Only the claims call this. They can count its results without proving that a chain fits in
+// memory.
+fn outcome(choir: Choir, first: Seat, rolls: Faces) -> Chain? {
+  if choir.has_mint[first] { none } else { spread(choir, first, rolls) }
+}
+
 // The chance that a die rerolls, as a percentage. It's 0 only if that happened in no trial.
 pub fn Forecast.risk(self, seat: Seat) -> Int {
+  claim (result == 0) == (@rerolls[seat] == 0)
+  claim if 0 <= @rerolls[seat] <= @trials and @trials > 0 {
+    result <= 100 and (result * @trials - @rerolls[seat] * 100).abs() < @trials
+  }
+
   if @rerolls[seat] == 0 { return 0 }
   max(1, (@rerolls[seat] * 100 + @trials / 2) / @trials)
 }

@@ -1,5 +1,14 @@
 import ./helpers { choir_of }
 
+test "in each set of six trials, every die rolls every number" {
+  expect trials.size == 600 and trials == roll_trials()
+  for set in trials.chunks(6) {
+    for seat in 0..seat_count {
+      expect set.map(rolls => Int(rolls[seat])).sorted() == [1, 2, 3, 4, 5, 6]
+    }
+  }
+}
+
 test "a die with one way to catch the yawn has one chance in six" {
   forecast = estimate(choir_of("12345 11111 11111 11111", mints: [2, 5, 6]), 0)
   expect [0, 1, 2, 3, 5].map(seat => forecast.risk(Seat(seat))) == [100, 17, 0, 0, 0]

@@ -10,7 +10,7 @@ pub fn forecast_for(concert: Game, considered: Seat?) -> Forecast? {
 
   // It's the trials' answer for the choir as it stands, with every peppermint, old or new.
   claim if considered is some(seat) and not concert.choir.has_mint[seat] {
-    result == estimate(concert.choir, seat)
+    result == estimate(concert.choir, seat, sets: 100)
   }
 
   seat = try considered
