@@ -73,7 +73,15 @@ pub fn Chain.partway(self, count: Size) -> Choir {
   Choir { ..@before, faces }
 }
 
-pub fn Chain.after(self) -> Choir { @partway(@links.size) }
+pub fn Chain.after(self) -> Choir {
+  claim result.has_mint == @before.has_mint
+  claim every link in @links { result.faces[link.seat] == link.rolled }
+  claim every seat in 0..seat_count {
+    result.faces[seat] == @before.faces[seat] or @links.any(link => link.seat == seat)
+  }
+
+  @partway(@links.size)
+}
 
 // Whether the yawn in `link` is catching for the die at `seat`.
 spec fn can_catch(choir: Choir, link: Link, seat: Seat) -> Bool {

@@ -4,6 +4,8 @@ pub const row_count = 4
 pub const row_size = 5
 pub const seat_count = row_count * row_size
 
+claim row_count == 4 and seat_count == 20
+
 pub type Face = Int where 1 <= it <= 6
 
 // Seats are numbered as a page is read, from the left of the top row.
@@ -15,9 +17,17 @@ pub type Faces = [Face; seat_count]
 
 pub data Choir { faces: Faces, has_mint: [Bool; seat_count] = [false; seat_count] }
 
-pub fn row_of(seat: Seat) -> Row { seat / row_size }
+pub fn row_of(seat: Seat) -> Row {
+  claim 5 * result <= seat < 5 * result + 5
 
-pub fn column_of(seat: Seat) -> Int { seat % row_size }
+  seat / row_size
+}
+
+pub fn column_of(seat: Seat) -> Int {
+  claim 5 * row_of(seat) + result == seat
+
+  seat % row_size
+}
 
 // Two seats are neighbors if they're one step apart, along a row or a column.
 pub spec fn are_neighbors(a: Seat, b: Seat) -> Bool {

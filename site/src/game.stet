@@ -22,8 +22,32 @@ pub type Game {
 }
   claim @chains.size <= 6
   claim @choir.has_mint.count(it => it) <= 3
+  // The chains are the whole story. Each starts from the numbers that the last one left.
+  claim every at, chain in @chains { chain.before.faces == faces_after(@number, @chains[..at]) }
+  claim @choir.faces == faces_after(@number, @chains)
+  // A roll depends only on the choir's number, the yawn and the seat, so nothing else can alter it.
+  claim every at, chain in @chains {
+    every link in chain.links { link.rolled == real_rolls(@number, at + 1)[link.seat] }
+  }
+  // A die that was protected during any yawn is still protected, and still has the same number.
+  claim every chain in @chains {
+    every seat: Seat {
+      if chain.before.has_mint[seat] {
+        @choir.has_mint[seat]
+          and @choir.faces[seat] == chain.before.faces[seat]
+          and @chains[@chains.size - 1].before.has_mint[seat]
+      }
+    }
+  }
+
+spec fn faces_after(number: ChoirNumber, chains: [Chain]) -> Faces {
+  if chains.last() is some(latest) { latest.after().faces } else { real_rolls(number, 0) }
+}
 
 pub fn Game.new(number: ChoirNumber) -> Game {
+  claim result.number == number and result.chains.is_empty() and not result.is_over()
+  claim every seat: Seat { not result.choir.has_mint[seat] }
+
   Game { number, choir: Choir { faces: real_rolls(number, 0) } }
 }
 
@@ -42,7 +66,11 @@ pub fn Game.yawns_left(self) -> Int { yawn_count - @chains.size }
 
 pub fn Game.mints_left(self) -> Int { mint_count - @choir.has_mint.count(it => it) }
 
-pub fn Game.is_over(self) -> Bool { @has_finished_early or @yawns_left() == 0 }
+pub fn Game.is_over(self) -> Bool {
+  claim result == (@has_finished_early or @chains.size == 6)
+
+  @has_finished_early or @yawns_left() == 0
+}
 
 // A peppermint can be taken back until the next yawn. After that it has been eaten.
 pub fn Game.has_eaten_mint(self, seat: Seat) -> Bool {
@@ -73,6 +101,21 @@ pub fn Game.play(edit self, move: Move) -> Bool {
         and not before.has_finished_early
         and not before.choir.has_mint[seat])
   }
+
+  // Any of three peppermints can go to a die that has none, and can come back until a yawn follows.
+  claim if move is :give_mint(seat) and not before.is_over() {
+    result == (not before.choir.has_mint[seat] and before.choir.has_mint.count(it => it) < 3)
+  }
+
+  claim if move is :take_mint(seat) and not before.is_over() {
+    result
+      == (before.choir.has_mint[seat]
+        and before.chains.all(chain => not chain.before.has_mint[seat]))
+  }
+
+  // A concert ends early when the player asks, and only then.
+  claim @has_finished_early == (before.has_finished_early or (move == :finish and @chains.size < 6))
+  claim @number == before.number
 
   // A yawn adds one chain, which starts at the chosen die and is all that changes the choir.
   claim if result and move is :yawn(first) {
