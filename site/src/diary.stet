@@ -2,7 +2,7 @@
 // rebuilt by playing them again, so no saved text can produce a game that breaks the rules.
 import json { Json }
 import time { Date }
-import ./game { ChoirNumber, Game, Move, replay }
+import ./game { ChoirNumber, Game, Move, after_move, after_moves, replay }
 
 const most_entries = 200
 
@@ -13,14 +13,38 @@ pub Entry is Json
 pub data Diary { entries: List<Entry> = [] }
 pub Diary is Json
 
-pub fn Diary.concert(self, number: ChoirNumber) -> Game { replay(number, @moves_of(number)) }
+pub fn Diary.concert(self, number: ChoirNumber) -> Game {
+  claim result == after_moves(Game(number), @moves_of(number))
+
+  replay(number, @moves_of(number))
+}
 
 fn Diary.moves_of(self, number: ChoirNumber) -> List<Move> {
+  claim if @entries.all(entry => entry.number != number) { result.is_empty() }
+  claim every at, entry in @entries {
+    if entry.number == number and @entries[..at].all(earlier => earlier.number != number) {
+      result == entry.moves
+    }
+  }
+
   @entries.first_where(entry => entry.number == number)?.moves else []
 }
 
 // Records a move, or returns false if it isn't allowed.
 pub fn Diary.play(edit self, number: ChoirNumber, move: Move) -> Bool {
+  spec before = old self
+  claim result == before.concert(number).allows(move)
+  claim if not result { identical(self, before) }
+
+  // The concert goes on just as `Game.play` says, so all that's proved of that holds here too.
+  claim @concert(number) == after_move(before.concert(number), move)
+
+  // No other concert changes, except that a full diary forgets those played longest ago.
+  spec others = before.entries.filter(entry => entry.number != number)
+  claim if result {
+    @entries[0].number == number and @entries[1..] == others[..min(others.size, 199)]
+  }
+
   if not @concert(number).allows(move) { return false }
   moves = @moves_of(number) + [move]
   @entries.retain(entry => entry.number != number)

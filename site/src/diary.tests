@@ -14,5 +14,16 @@ test "a full diary forgets the concert that was played longest ago" {
   expect not diary.concert(1).is_over() and diary.concert(2).is_over()
 }
 
+type Few = Int where 1 <= it <= 3
+
+test "concerts that are saved and read back match games that never were" (steps: [(Few, Move)]) {
+  var diary = Diary {}, games = List.filled_by(3, i => Game(ChoirNumber(i + 1)))
+  for (number, move) in steps {
+    expect diary.play(number, move) == games[number - 1].play(move)
+    diary = json.decode<Diary>(json.encode(diary))
+    for i, game in games { expect diary.concert(ChoirNumber(i + 1)) == game }
+  }
+}
+
 expect choir_for(Date { year: 2027, month: 1, day: 8 }) == 20270108
 expect ["0", "-1", "100000000", "seven", ""].all(text => parse_number(text) is none)

@@ -164,9 +164,24 @@ pub fn Game.play(edit self, move: Move) -> Bool {
 
 // The game that these moves lead to. Any that aren't allowed are passed over.
 pub fn replay(number: ChoirNumber, moves: [Move]) -> Game {
+  claim result == after_moves(Game(number), moves)
+
   var game = Game(number)
   for move in moves { _ = game.play(move) }
   game
+}
+
+// What `Game.play` makes of a game. This looks ahead, so app.stet lets only claims call it. It's
+// optional so that they needn't prove that a chain fits in memory.
+pub fn after_move(game: Game, move: Move) -> Game? {
+  var next = game
+  _ = next.play(move)
+  next
+}
+
+pub spec fn after_moves(start: Game, moves: [Move]) -> Game? {
+  latest = moves.last() else return start
+  after_move(try after_moves(start, moves[..moves.size - 1]), latest)
 }
 
 // Which yawn rerolled the most dice, counting from 0. The earliest wins a tie.
