@@ -1,6 +1,5 @@
 import test_tabs { css, wait }
 import ./page_helpers { has_left, narration, open_choir_one, play_six_yawns }
-import ./understudy
 
 with test_tabs
 
@@ -9,9 +8,8 @@ test "the review compares the score, lists the yawns, and offers the choir to a 
   expect tab.count(css(".figures")) == 0
   play_six_yawns(tab)
   wait(30s)
-  rival = understudy.conduct(1).score()
-  expect tab.texts(css(".figures dd")) == ["29", "23", "{rival}"]
-  expect narration(tab) == "The audience has nodded off. The understudy won by {rival - 23}."
+  expect tab.texts(css(".figures dd")) == ["29", "23", "59"]
+  expect narration(tab) == "The audience has nodded off. The understudy won by 36."
   expect tab.texts(css(".yawns li"))
     == ["Alba +2", "Sofia −3", "Suki, Asha ±0", "Titus, Toby, Bo ±0", "Boris −8", "Sasha +3"]
 

@@ -2,7 +2,7 @@
 // sees only what a player sees, and looks just one yawn ahead.
 import ./choir { Choir, Seat, neighbors, seat_count }
 import ./forecast { estimate }
-import ./game { ChoirNumber, Game, Move }
+import ./game { ChoirNumber, Game, Move, after_moves }
 
 // There are many plans to try, so each gets only a rough forecast.
 const trial_sets = 8
@@ -13,17 +13,44 @@ const mint_price = 0.7
 data Plan { yawner: Seat, protected: Seat?, worth: F64 }
 
 pub fn conduct(number: ChoirNumber) -> Game {
+  // It plays a whole concert, and makes no move but those that `next_moves` picks from what shows.
+  claim result.is_over() and any turns in 1..=6 { after_turns(Game(number), turns) == result }
+
   var game = Game(number)
+  spec var turns = 0
   while not game.is_over() {
-    for move in next_moves(game.choir, game.mints_left() > 0) {
+    invariant after_turns(Game(number), turns) == game
+    invariant if game.is_over() { 1 <= turns <= 6 } else { turns == game.chains.size }
+
+    spec before = game
+    moves = next_moves(game.choir, game.mints_left() > 0)
+    for made, move in moves {
+      invariant after_moves(before, moves[..made]) == game
+      invariant if made < moves.size {
+        game.chains.size == turns
+      } else {
+        game.is_over() or game.chains.size == turns + 1
+      }
+
       if not game.play(move) { panic("the understudy made a move that isn't allowed") }
     }
+
+    spec turns += 1
   }
 
   game
 }
 
+spec fn after_turns(start: Game, turns: Int) -> Game? {
+  if turns <= 0 { return start }
+  game = try after_turns(start, turns - 1)
+  after_moves(game, next_moves(game.choir, game.mints_left() > 0))
+}
+
 fn next_moves(choir: Choir, has_mints: Bool) -> List<Move> {
+  claim never uses game.real_rolls
+  claim result is [:finish] | [:yawn(_)] | [:give_mint(_), :yawn(_)]
+
   best = plans(choir, has_mints).max_by(plan => plan.worth) else return [:finish]
   if best.worth < 0.0 { return [:finish] }
   if best.protected is some(seat) {

@@ -14,3 +14,18 @@ test "it finishes its concerts, and usually improves the choir" {
   gains = numbers.map(n => conduct(n).score() - Game(n).score())
   expect gains.count(gain => gain > 0) >= 7
 }
+
+test "each yawn is the one that it would pick from the dice that were showing" {
+  for number in 1..=5 {
+    concert = conduct(ChoirNumber(number))
+    var showing = Game(ChoirNumber(number)).choir
+    for chain in concert.chains {
+      picked = next_moves(showing, showing.has_mint.count(it => it) < 3)
+      if picked[0] is :give_mint(seat) { showing.has_mint[seat] = true }
+      expect picked.last() == :yawn(chain.links[0].seat) and chain.before == showing
+      showing = chain.after()
+    }
+
+    expect concert.choir == showing
+  }
+}
