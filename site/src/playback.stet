@@ -10,7 +10,23 @@ pub data Playback { chain: Chain, landed: Size, is_rolling: Bool }
 // The way that the yawn went from one die to the next.
 pub data Hop { from: Seat, to: Seat }
 
-pub fn Playback.choir(self) -> Choir { @chain.partway(@landed) }
+pub fn Playback.choir(self) -> Choir {
+  // It has the peppermints of that moment, so none is on a die that rerolls.
+  claim result.has_mint == @chain.before.has_mint
+  claim every link in @chain.links { not result.has_mint[link.seat] }
+
+  // A die keeps its old number until it has landed.
+  claim every at, link in @chain.links {
+    result.faces[link.seat]
+      == if at < @landed { link.rolled } else { @chain.before.faces[link.seat] }
+  }
+
+  claim every seat: Seat {
+    result.faces[seat] == @chain.before.faces[seat] or @chain.links.any(link => link.seat == seat)
+  }
+
+  @chain.partway(@landed)
+}
 
 pub fn Playback.is_yawning(self, seat: Seat) -> Bool {
   @is_rolling and @chain.links[@landed].seat == seat

@@ -1,6 +1,7 @@
-import test_tabs { becomes_true, css, wait }
+import test_tabs { BrowserTab, becomes_true, css, wait }
 import ./page_helpers {
-  count_in_seats, dice, has_left, narration, open_choir_one, play_six_yawns, score, start_yawn,
+  count_in_seats, dice, has_left, narration, open_choir_one, play_six_yawns, score, seat,
+  start_yawn,
 }
 
 with test_tabs
@@ -63,6 +64,44 @@ test "ending early asks first, and with no yawns there's nothing to replay" {
   wait(10s)
   expect tab.texts(css(".total")) == ["Final chord 29"] and not tab.is_visible("Replay")
   expect has_left(tab, "6 yawns")
+}
+
+fn end_early(tab: BrowserTab) {
+  tab.click("Sing the final chord now")
+  tab.click("Sing it")
+}
+
+test "a concert that's ended early has its rows scored and its longest chain replayed" {
+  tab = open_choir_one()
+  start_yawn(tab, 15)
+  wait(5s)
+  start_yawn(tab, 4)
+  wait(5s)
+  end_early(tab)
+  expect becomes_true(5s, () => narration(tab).starts_with("The basses sing"))
+  expect becomes_true(10s, () => tab.is_visible("Replay of yawn 1"))
+  expect dice(tab) == "54435 11364 66654 61311"
+  expect becomes_true(10s, () => narration(tab) == "Tariq rolls a 2. Nobody catches it.")
+  expect dice(tab) == "54435 11364 62654 61311"
+  wait(5s)
+  expect dice(tab) == "54431 11364 62654 61311"
+}
+
+test "a replay shows the peppermints as they were then, and none that was given later" {
+  tab = open_choir_one()
+  tab.right_click(seat(0))
+  start_yawn(tab, 15)
+  wait(5s)
+  tab.right_click(seat(11))
+  end_early(tab)
+  expect becomes_true(10s, () => tab.is_visible("Replay of yawn 1"))
+  while tab.is_visible("Replay of yawn 1") {
+    expect count_in_seats(tab, ".peppermint") == "10000 00000 00000 00000"
+    expect not tab.name_of(seat(11)).contains("peppermint")
+    wait(500ms)
+  }
+
+  expect count_in_seats(tab, ".peppermint") == "10000 00000 01000 00000"
 }
 
 test "a concert in which no yawn spread says so" {

@@ -23,6 +23,16 @@ pub var playback: Playback? = none
 pub action start(cue: Cue, concert: Game) {
   restart if running
 
+  await perform(cue, concert)
+}
+
+fn perform(cue: Cue, concert: Game) {
+  // However a concert ended, a show that isn't cut short scores the rows and then has the replay.
+  claim if succeeds and concert.is_over() { replay_longest_chain(concert) called }
+  claim before replay_longest_chain(_) {
+    concert.is_over() and (cue == :replay or sing_final_chord(concert.choir.faces) returned _)
+  }
+
   if cue == :latest_yawn and concert.chains.last() is some(chain) {
     @scene = :yawning
     await play_back(chain, pause_time)
@@ -69,6 +79,11 @@ fn sing_final_chord(faces: Faces) {
 }
 
 fn replay_longest_chain(concert: Game) {
+  claim if succeeds and not concert.chains.is_empty() { play_back called }
+  claim before play_back(played, _) {
+    concert.longest_yawn() is some(longest) and played == concert.chains[longest]
+  }
+
   chain = concert.chains[concert.longest_yawn() else return]
   @scene = :replaying
   @playback = Playback { chain, landed: 0, is_rolling: false }
