@@ -1,6 +1,8 @@
 import test_tabs { BrowserTab, css, open_blank_tab, role, wait }
-import ./choir { Choir }
+import ./choir { Choir, Seat }
+import ./forecast { estimate }
 import ./helpers { choir_of }
+import ./words
 
 // Most page tests use choir 1. These are its deal, and what each seat would roll in each yawn:
 //
@@ -11,12 +13,13 @@ import ./helpers { choir_of }
 //     4     33613 23456 66364 14314
 //     5     62232 12115 14232 55652
 //     6     65523 45354 11265 51661
-//
+pub fn open_choir_one() -> BrowserTab { open_choir(1) }
+
 // The sound is turned off, since a page that makes any has to be tested in Chromium, which is slow.
-pub fn open_choir_one() -> BrowserTab {
+pub fn open_choir(number: Int) -> BrowserTab {
   tab = open_blank_tab()
   tab.store(:local, "muted", "true")
-  tab.visit("/?choir=1")
+  tab.visit("/?choir={number}")
   tab
 }
 
@@ -55,6 +58,33 @@ pub fn has_left(tab: BrowserTab, amount: Str) -> Bool {
 pub fn start_yawn(tab: BrowserTab, number: Int) {
   tab.click(seat(number))
   tab.click(seat(number))
+}
+
+pub fn end_early(tab: BrowserTab) {
+  tab.click("Sing the final chord now")
+  tab.click("Sing it")
+}
+
+// Points at a singer. What the page then says has to follow from `shown` alone, which leaves no
+// room for the real rolls.
+pub fn expect_honest_forecast(tab: BrowserTab, shown: Choir, first: Seat) {
+  tab.press("escape")
+  tab.hover("New choir")
+  tab.hover(seat(first))
+  if shown.has_mint[first] {
+    expect risks(tab).is_empty() and tab.count(css(".outlook")) == 0
+    return
+  }
+
+  odds = estimate(shown, first)
+  others = List.filled_by(20, other => Seat(other)).filter(other => other != first)
+  labeled = others.filter(other => odds.risk(other) >= 3)
+  expect risks(tab) == labeled.map(other => (Int(other), "{odds.risk(other)}%"))
+  sleepy = others.filter(other => odds.risk(other) >= 10)
+  expect tab.count(css(".stage .drowsy")) == sleepy.size
+  expect sleepy.all(other => tab.count(css("#seat-{other} .drowsy")) == 1)
+  changes = odds.changes.map(change => F64(change) / 100.0) + [F64(odds.changes.sum()) / 600.0]
+  expect tab.texts(css(".outlook b")) == changes.map(change => words.signed(change, places: 1))
 }
 
 // Plays choir 1 to its last yawn, which has only just begun. By hand, the dice end up as

@@ -1,6 +1,6 @@
-import test_tabs { BrowserTab, becomes_true, css, wait }
+import test_tabs { becomes_true, css, wait }
 import ./page_helpers {
-  count_in_seats, dice, has_left, narration, open_choir_one, play_six_yawns, score, seat,
+  count_in_seats, dice, end_early, has_left, narration, open_choir_one, play_six_yawns, score, seat,
   start_yawn,
 }
 
@@ -64,11 +64,6 @@ test "ending early asks first, and with no yawns there's nothing to replay" {
   wait(10s)
   expect tab.texts(css(".total")) == ["Final chord 29"] and not tab.is_visible("Replay")
   expect has_left(tab, "6 yawns")
-}
-
-fn end_early(tab: BrowserTab) {
-  tab.click("Sing the final chord now")
-  tab.click("Sing it")
 }
 
 test "a concert that's ended early has its rows scored and its longest chain replayed" {

@@ -1,40 +1,42 @@
-import test_tabs { BrowserTab, css, wait }
-import ./page_helpers { choir_shown, open_choir_one, risks, seat, start_yawn }
-import ./words
+import test_tabs { css, wait }
+import ./page_helpers {
+  choir_shown, expect_honest_forecast, open_choir_one, risks, seat, start_yawn,
+}
 
 with test_tabs
-
-// Points at each singer in turn. What the page then says has to follow from the dice and
-// peppermints that it shows, which leaves no room for the real rolls.
-fn expect_honest_forecasts(tab: BrowserTab) {
-  shown = choir_shown(tab)
-  for first in 0..20 {
-    tab.hover(seat(first))
-    if shown.has_mint[first] {
-      expect risks(tab).is_empty() and tab.count(css(".outlook")) == 0
-      continue
-    }
-
-    odds = estimate(shown, Seat(first))
-    others = List.filled_by(20, other => Seat(other)).filter(other => other != first)
-    labeled = others.filter(other => odds.risk(other) >= 3)
-    expect risks(tab) == labeled.map(other => (Int(other), "{odds.risk(other)}%"))
-    changes = odds.changes.map(change => F64(change) / 100.0) + [F64(odds.changes.sum()) / 600.0]
-    expect tab.texts(css(".outlook b")) == changes.map(change => words.signed(change, places: 1))
-  }
-}
 
 test "before each of the six yawns, every forecast follows from what's on the stage" {
   set_time_limit(120s)
   tab = open_choir_one()
   for turn, yawner in [7, 4, 3, 13, 18, 0] {
     if turn % 2 == 1 { tab.right_click(seat(turn * 2)) }
-    expect_honest_forecasts(tab)
+    shown = choir_shown(tab)
+    for first in 0..20 { expect_honest_forecast(tab, shown, Seat(first)) }
     start_yawn(tab, yawner)
     wait(5s)
   }
 
   expect tab.count(css(".stage .peppermint")) == 3 and tab.count(css(".program")) == 1
+}
+
+// Reading a style needs Chromium, so this looks only at the singer who's about to yawn.
+test "before each of the six yawns, the depth of the blue follows from what's on the stage" {
+  set_time_limit(120s)
+  tab = open_choir_one()
+  tab.right_click(seat(1))
+  for yawner in [7, 4, 3, 13, 18, 0] {
+    odds = estimate(choir_shown(tab), Seat(yawner))
+    tab.click(seat(yawner))
+    for other in 0..20 {
+      style = tab.attribute(css("#seat-{other} .shade"), "style") else ""
+      opacity = style.replace("opacity:", "").replace(";", "").trim().to_float()
+      risk = if other == yawner { 0 } else { odds.risk(Seat(other)) }
+      expect opacity == F64(min(risk, 20)) / 20.0
+    }
+
+    tab.click(seat(yawner))
+    wait(5s)
+  }
 }
 
 // Suki's real roll is a 6, which Asha shows. Selma, Sofia and Asha each have a chance in six of
