@@ -6,6 +6,7 @@ import widgets/shortcuts
 import widgets/toasts
 import ./chart { Chart }
 import ./concerts
+import ./diary
 import ./game
 import ./help { Help }
 import ./history { History }
@@ -25,6 +26,10 @@ const config = site.Config { base: "./" }
 // rebuild a saved concert, or in the understudy's own. package.stet says which files may do those.
 claim never uses game.real_rolls except [game.Game.new, game.Game.play]
 claim never uses game.Game.play except [game.replay, understudy.conduct]
+
+// Nor is a move tried out in a copy of the diary.
+claim never uses diary.Diary.play except [concerts.play]
+claim never uses game.replay except [diary.Diary.concert, history.line_for]
 
 var shows_help = false
 var shows_history = false
