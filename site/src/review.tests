@@ -1,7 +1,19 @@
 import test_tabs { css, wait }
-import ./page_helpers { has_left, narration, open_choir_one, play_six_yawns }
+import ./page_helpers { has_left, narration, open_choir_one, play_six_yawns, start_yawn }
 
 with test_tabs
+
+test "the understudy's score, which hints at the rolls, isn't given away before the end" {
+  tab = open_choir_one()
+  for yawner in [7, 4, 3, 13, 18, 0] {
+    expect not tab.screen().contains("understudy")
+    start_yawn(tab, yawner)
+    wait(5s)
+  }
+
+  wait(30s)
+  expect tab.screen().contains("understudy")
+}
 
 test "the review compares the score, lists the yawns, and offers the choir to a friend" {
   tab = open_choir_one()
