@@ -52,11 +52,20 @@ pub fn estimate(choir: Choir, first: Seat, sets: Int = trial_count / 6) -> Forec
     result.rerolls[seat] == times_rerolled(choir, first, trials[..sets * 6], seat)
   }
 
+  // A trial's change in score counts its whole chain, and goes under the first die's roll.
+  claim every at in 0..6 {
+    result.changes[at] == total_change(choir, first, trials[..sets * 6], at + 1)
+  }
+
   score = scoring.total(choir.faces)
   var rerolls = [0; seat_count], changes = [0; 6]
   for done, rolls in trials[..sets * 6] {
     invariant every seat: Seat {
       rerolls[seat] == times_rerolled(choir, first, trials[..done], seat)
+    }
+
+    invariant every at in 0..6 {
+      changes[at] == total_change(choir, first, trials[..done], at + 1)
     }
 
     chain = spread(choir, first, rolls)
@@ -79,6 +88,16 @@ pub fn estimate(choir: Choir, first: Seat, sets: Int = trial_count / 6) -> Forec
 spec fn times_rerolled(choir: Choir, first: Seat, tried: [Faces], seat: Seat) -> Int {
   tried.count(rolls => {
     outcome(choir, first, rolls) is some(chain) and chain.links.any(link => link.seat == seat)
+  })
+}
+
+spec fn total_change(choir: Choir, first: Seat, tried: [Faces], rolled: Int) -> Int {
+  tried.sum(rolls => {
+    if rolls[first] == rolled and outcome(choir, first, rolls) is some(chain) {
+      scoring.total(chain.after().faces) - scoring.total(choir.faces)
+    } else {
+      0
+    }
   })
 }
 
