@@ -16,18 +16,25 @@ It's written in Stet, whose pages are experimental. It has been tried only in Ch
 **Proved,** for every choir and every roll:
 
 - No die rerolls more than once in a yawn, and every yawn dies out.
-- A protected die never rerolls, whatever move is made.
-- A die catches a yawn only from a neighbor who has just rolled its number. Every unprotected neighbor who shows that number does catch it, unless they already have.
+- A protected die never rerolls, whatever move is made. Once a yawn has followed its peppermint, it keeps both that and its number for the rest of the concert.
+- A die catches a yawn only from a neighbor who has just rolled its number, where neighbors share a side in four rows of five. Every unprotected neighbor who shows that number does catch it, unless they already have.
 - Dice yawn in the order that they caught it. Those who caught it together go above, left, right and then below.
-- A yawn starts at the chosen die, and changes only the dice in its chain. No other move changes a number.
-- A concert has at most six yawns and three peppermints, and nothing changes once it's over. Until then, any unprotected die can be made to yawn. A peppermint comes or goes only where it's asked to.
+- A yawn starts at the chosen die, and changes only the dice in its chain. No other move changes a number, so each chain starts from the numbers that the last one left.
+- A real roll depends only on the choir's number, which yawn it is and the seat, so no forecast can alter it.
+- A concert has at most six yawns and three peppermints. It ends at the sixth yawn or when you ask, and then nothing changes. Until then, any unprotected die can be made to yawn, or be given a peppermint if one is left. A peppermint comes or goes only where it's asked to, and can be taken back just until the next yawn.
+- The page makes its moves through the diary, which records one exactly when these rules allow it, and rebuilds the very game that they give, whatever moves were saved. A move changes no other concert, except that a full diary forgets the oldest.
 - A row scores the best harmony that it holds, and the score is the sum of the four rows.
-- The chain that's picked for the replay rerolled the most dice, and is the earliest if there's a tie.
-- No trial rerolls a protected die.
+- A forecast depends only on the dice and peppermints that show, so two concerts that look alike get the same one, whatever rolls they have in store. It never gives a protected die any risk, even once the peppermint is eaten.
+- A die's risk is the share of the 600 trials in which it rerolled, to within a percentage point. Each trial follows the rules of a real yawn, and its change in score counts the whole chain.
+- The understudy plays a whole concert, and picks every move from the dice and peppermints that show at the time.
+- The chain that's picked for the replay rerolled the most dice, and is the earliest if there's a tie. The show at the end of a concert, even one that ended early, goes from the final chord to playing back that chain, unless it's cut short or nobody has yawned.
+- A frame of a chain has the peppermints of that moment, and each die keeps its old number until it lands.
 
-**Kept by how the code is arranged, and tested:** the risk shading neither reveals nor alters the real rolls. Those depend only on the choir's number and which yawn it is, and the function that makes them is private to game.stet. The forecast is given just the visible dice and peppermints, and has 600 trials of its own. The rolls aren't secret from someone who reads the code, or who plays the same choir in another browser.
+**Checked by the compiler:** the forecast and the understudy's choice of move never call the function that makes the real rolls. No view, and nothing in session.stet, can play a copy of a game or run the generator for itself. The exception is history.stet, which rebuilds past concerts. These limits are in package.stet and at the top of app.stet.
 
-**Only tested:** all that the page draws and says, including the replay. Also which row and column each seat is in, how close the forecast is, the fairness of the dice, when a peppermint may be given or taken back, which dice are lit, the understudy, and saving. The tests check the notes' pitches and that every sound plays without an error, but nobody has listened to them.
+**Where the proofs stop.** They're about calls that return, and those about the show rely on Stet's experimental model of a page. None says what a view draws, or that concerts.stet and session.stet hand the rules the right concert, move and frame, and start the show. And since concerts.stet and history.stet have to rebuild games, code that's added there could still see ahead by making up a list of moves. Tests cover that stretch. They play whole concerts on the page beside a `Game`, and compare each frame of every yawn and of the replay. Before each of one concert's six yawns, they also check that every singer's forecast follows from what's on the stage. The rolls aren't secret from someone who reads the code, or who plays the same choir in another browser.
+
+**Only tested:** all that the page draws and says, and that the understudy's score stays hidden until the end. Also how close the trials come to the true odds, the forecast's averages, the fairness of the dice, that a choir's number keeps its rolls from one version to the next, which dice are lit, how well the understudy plays, and saving in the browser. The tests check the notes' pitches and that every sound plays without an error, but nobody has listened to them.
 
 ## Where the brief was silent
 
@@ -44,7 +51,7 @@ It's all in site/src, where a file's tests and styles are beside it.
 
 | | Files |
 |-|-|
-| The rules, with no vars or views | choir, chain, scoring, game, forecast, understudy, diary |
+| The rules, with no vars or views | choir, chain, scoring, game, forecast, shading, understudy, diary |
 | Plain helpers for the page | playback, words, cast, keys |
 | The state | concerts (what's open and saved), session (the player's choices), show (animation), sound |
 | The views | app, stage, singer, die, trail, scoreboard, podium, outlook, chart, program, review, help, history |
