@@ -1,6 +1,7 @@
-import test_tabs { css, open_blank_tab, open_tab, role, wait }
+import test_tabs { becomes_true, css, open_blank_tab, open_tab, role, wait }
 import ./page_helpers {
-  count_in_seats, dice, has_left, narration, open_choir_one, seat, start_yawn,
+  count_in_seats, dice, has_left, narration, open_choir, open_choir_one, play_six_yawns, seat,
+  start_yawn,
 }
 
 with test_tabs
@@ -95,4 +96,12 @@ test "a move in another tab replaces the trail that's showing" {
   start_yawn(other, 12)
   wait(5s)
   expect dice(one) == "54435 11364 62154 61311"
+}
+
+test "a move on another choir, in another tab, doesn't cancel the replay" {
+  (one, other) = (open_choir(1), open_choir(2))
+  play_six_yawns(one)
+  wait(3s)
+  other.right_click(seat(0))
+  expect becomes_true(20s, () => one.is_visible("Replay of yawn 4"))
 }
