@@ -1,7 +1,7 @@
-import test_tabs { becomes_true, css, open_blank_tab, open_tab, role, wait }
+import test_tabs { BrowserTab, becomes_true, css, open_blank_tab, open_tab, role, wait }
 import ./page_helpers {
-  count_in_seats, dice, has_left, narration, open_choir, open_choir_one, play_six_yawns, seat,
-  start_yawn,
+  count_in_seats, dice, end_early, has_left, narration, open_choir, open_choir_one, play_six_yawns,
+  seat, start_yawn,
 }
 
 with test_tabs
@@ -104,4 +104,43 @@ test "a move on another choir, in another tab, doesn't cancel the replay" {
   wait(3s)
   other.right_click(seat(0))
   expect becomes_true(20s, () => one.is_visible("Replay of yawn 4"))
+}
+
+// What's said and shown, from a yawn to the end of the replay. `meanwhile` runs during each frame.
+fn watch_a_concert(tab: BrowserTab, meanwhile: fn(Int)) -> List<Text> {
+  var seen = List<Text>()
+  start_yawn(tab, 15)
+  for tick in 0..50 {
+    if tick == 12 { end_early(tab) }
+    frame = "{narration(tab)} {dice(tab)}"
+    if seen.last() != frame {
+      seen.push(frame)
+      meanwhile(seen.size)
+    }
+
+    wait(500ms)
+  }
+
+  seen
+}
+
+type Elsewhere = peppermint | yawn | finish
+
+test "whatever is done with other choirs in another tab, a concert looks just the same" {
+  set_time_limit(120s)
+  alone = watch_a_concert(open_choir(1, browser: "alone"), _ => {})
+  expect alone.any(frame => frame.starts_with("Here’s the longest chain again."))
+
+  done = each(Elsewhere.all)
+  other = open_choir(2)
+  beside_another = watch_a_concert(open_choir(1), frame => {
+    other.visit("/?choir={frame + 1}")
+    match done {
+      :peppermint => other.right_click(seat(0))
+      :yawn => start_yawn(other, 0)
+      :finish => end_early(other)
+    }
+  })
+
+  expect beside_another == alone
 }

@@ -16,8 +16,8 @@ import ./words
 pub fn open_choir_one() -> BrowserTab { open_choir(1) }
 
 // The sound is turned off, since a page that makes any has to be tested in Chromium, which is slow.
-pub fn open_choir(number: Int) -> BrowserTab {
-  tab = open_blank_tab()
+pub fn open_choir(number: Int, browser: Str = "tab") -> BrowserTab {
+  tab = open_blank_tab(browser: browser)
   tab.store(:local, "muted", "true")
   tab.visit("/?choir={number}")
   tab
