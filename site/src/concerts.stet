@@ -5,11 +5,12 @@ import router
 import storage
 import time
 import ./diary { Diary, choir_for, parse_number }
-import ./game { ChoirNumber, Move }
+import ./game { ChoirNumber, Game, Move }
 import ./show
 import ./understudy
 
-live saved = storage.slot("concerts", Diary {}, on.outside_change: show.clear())
+live saved =
+  storage.slot("concerts", Diary {}, on.outside_change: show.clear_unless_about(@current))
 
 // It's fixed when the page loads, so that midnight doesn't interrupt a game.
 pub var tonight = choir_for(local_date())
@@ -19,7 +20,7 @@ live asked_for: ChoirNumber? = parse_number(router.query("choir") else "")
 pub live is_address_wrong = router.query("choir") is not none and @asked_for is none
 pub live number: ChoirNumber = @asked_for else @tonight
 pub live entries = @saved.value.entries
-pub live current = @saved.value.concert(@number)
+pub live current: Game = @saved.value.concert(@number)
 
 // The understudy plays only afterward, since its score would hint at the rolls to come.
 live is_over = @current.is_over()

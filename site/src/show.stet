@@ -20,9 +20,13 @@ pub var scene = Scene.still
 // After a yawn this stays on its last frame, so that the player can study the trail.
 pub var playback: Playback? = none
 
+// The concert as it stood when the latest show began.
+var subject: Game? = none
+
 pub action start(cue: Cue, concert: Game) {
   restart if running
 
+  @subject = concert
   await perform(cue, concert)
 }
 
@@ -52,6 +56,11 @@ pub fn clear() {
   start.stop()
   @scene = :still
   @playback = none
+}
+
+// A show goes on for as long as it's true to the concert.
+pub fn clear_unless_about(concert: Game) {
+  if @subject != concert { clear() }
 }
 
 fn play_back(chain: Chain, pause: Duration) {
