@@ -1,6 +1,10 @@
+/* The stage is about square, and is no taller than the window, even on a phone held sideways. */
 .stage {
   container-type: inline-size;
   position: relative;
+  justify-self: center;
+  width: min(100%, max(300px, 100dvh - 24px));
+  scroll-margin: 16px 0 4px;
   padding: 2% 5% 0;
   border-radius: 9% 9% 12px 12px;
   background:

@@ -18,7 +18,14 @@ const drowsy_risk = 10
 var tab_stop: Seat = 0
 
 pub view Stage() {
-  <div class="stage" class.open={session.can_move} class.chord={show.scene == :chord}>
+  // In a small window, the button that starts a show may be far below the stage.
+  task come_into_view {
+    restart on show.scene
+
+    if show.scene is :yawning | :scoring(0) | :replaying { Window.scroll_into_view("stage") }
+  }
+
+  <div id="stage" class="stage" class.open={session.can_move} class.chord={show.scene == :chord}>
     <div class="risers">
       for row in 0..row_count { <Riser row={Row(row)}/> }
       <Trail hops={session.trail?.hops() else []}/>
