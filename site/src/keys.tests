@@ -1,4 +1,4 @@
-import test_tabs { role, wait }
+import test_tabs { BrowserTab, css, role, wait }
 import ./page_helpers { count_in_seats, dice, has_left, narration, open_choir_one, seat }
 
 with test_tabs
@@ -49,4 +49,22 @@ test "no key plays the game while the rules are open" {
   tab.press("y")
   tab.click("To the concert")
   expect not tab.is_visible(role(:dialog, "How to play")) and has_left(tab, "6 yawns")
+}
+
+// Only Chromium tells a page what has come under a resting pointer, and measuring moves a test
+// there.
+fn open_with_pointer_on(number: Int) -> BrowserTab {
+  tab = open_choir_one()
+  _ = tab.bounding_box(css(".stage"))
+  tab.click(seat(number))
+  tab
+}
+
+test "after a look at the rules, Y still goes to the singer that the arrows chose" {
+  set_time_limit(120s)
+  tab = open_with_pointer_on(12)
+  for key in ["up", "?", "escape"] { tab.press(key) }
+  wait(1s)
+  tab.press("y")
+  expect narration(tab) == "Alba yawns…"
 }
