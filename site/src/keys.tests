@@ -1,5 +1,7 @@
 import test_tabs { BrowserTab, css, role, wait }
-import ./page_helpers { count_in_seats, dice, has_left, narration, open_choir_one, seat }
+import ./page_helpers {
+  count_in_seats, dice, has_left, narration, open_choir_one, seat, start_yawn,
+}
 
 with test_tabs
 
@@ -67,4 +69,34 @@ test "after a look at the rules, Y still goes to the singer that the arrows chos
   wait(1s)
   tab.press("y")
   expect narration(tab) == "Alba yawns…"
+}
+
+type Interruption = rules | history | question | resize
+
+test "however the page moves under a resting pointer, the podium stays with the chosen singer" {
+  set_time_limit(120s)
+  tab = open_with_pointer_on(each(4, 12))
+  tab.press("left")
+  chosen = narration(tab)
+  match each(Interruption.all) {
+    :rules => tab.press_in("How to play", "enter")
+    :history => tab.press_in("Your concerts", "enter")
+    :question => tab.press_in("Sing the final chord now", "enter")
+    :resize => tab.resize(1280, 620)
+  }
+
+  wait(1s)
+  if tab.count(role(:dialog)) > 0 { tab.press("escape") }
+  wait(1s)
+  expect narration(tab) == chosen
+  tab.hover(seat(0))
+  expect narration(tab) == "If Sasha yawns…"
+}
+
+test "a pointer that stirs on the singer who has just yawned leaves the trail in view" {
+  tab = open_choir_one()
+  start_yawn(tab, 15)
+  wait(5s)
+  tab.point_at(seat(15), 30.0, 40.0)
+  expect tab.count(css(".hop")) == 2
 }
