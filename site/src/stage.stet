@@ -62,6 +62,10 @@ view Place(seat: Seat) {
   live mint_note = if session.on_stage.has_mint[seat] { ", with a peppermint" } else { "" }
   live risk = risk_to(seat)
 
+  // A resting pointer also enters a singer when a dialog closes or the page scrolls. That mustn't
+  // take the keys from the chosen singer, so it counts as pointing only once it has moved.
+  var has_just_entered = false
+
   <button
     id="seat-{seat}"
     class="place plain"
@@ -75,7 +79,11 @@ view Place(seat: Seat) {
     on.keydown={handle_key(event, seat)}
     on.click={session.press(seat)}
     on.contextmenu.prevent={session.toggle_mint(seat)}
-    on.pointerenter={if not event.touch { session.hover(seat) }}
+    on.pointerenter={@has_just_entered = not event.touch}
+    on.pointermove={
+      if @has_just_entered { session.hover(seat) }
+      @has_just_entered = false
+    }
     on.pointerleave={session.hover(none)}
   >
     <span class="shade" style.opacity={shade(@risk)}></span>
