@@ -100,3 +100,13 @@ test "a pointer that stirs on the singer who has just yawned leaves the trail in
   tab.point_at(seat(15), 30.0, 40.0)
   expect tab.count(css(".hop")) == 2
 }
+
+test "a second P takes back the peppermint that the first gave" {
+  tab = open_choir_one()
+  tab.click(seat(0))
+  tab.hover(seat(1))
+  tab.press("p")
+  expect count_in_seats(tab, ".peppermint") == "01000 00000 00000 00000"
+  tab.press("p")
+  expect count_in_seats(tab, ".peppermint") == "00000 00000 00000 00000"
+}
