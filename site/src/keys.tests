@@ -1,6 +1,6 @@
 import test_tabs { BrowserTab, css, role, wait }
 import ./page_helpers {
-  count_in_seats, dice, has_left, narration, open_choir_one, seat, start_yawn,
+  count_in_seats, dice, has_left, narration, open_choir, open_choir_one, seat, start_yawn,
 }
 
 with test_tabs
@@ -109,4 +109,21 @@ test "a second P takes back the peppermint that the first gave" {
   expect count_in_seats(tab, ".peppermint") == "01000 00000 00000 00000"
   tab.press("p")
   expect count_in_seats(tab, ".peppermint") == "00000 00000 00000 00000"
+}
+
+test "P does what a right-click would, whoever is chosen or protected" {
+  (by_key, by_mouse) = (open_choir(1), open_choir(1, browser: "mouse"))
+  (chosen, protected, pointed) = (each(0..3), each(0..3), each(0..2))
+  for tab in [by_key, by_mouse] {
+    tab.right_click(seat(protected))
+    tab.click(seat(chosen))
+    tab.hover("New choir")
+    tab.hover(seat(pointed))
+  }
+
+  for _ in 0..2 {
+    by_key.press("p")
+    by_mouse.right_click(seat(pointed))
+    expect count_in_seats(by_key, ".peppermint") == count_in_seats(by_mouse, ".peppermint")
+  }
 }
