@@ -62,7 +62,7 @@ view Page() {
 fn run(shortcut: Shortcut) {
   match shortcut {
     :yawn => session.yawn(session.considered else return)
-    :mint => session.toggle_mint(session.considered else return)
+    :mint => session.toggle_mint_by_key()
     :let_go => session.let_go()
     :help => @shows_help = true
   }

@@ -23,7 +23,7 @@ test "a turn can be played from the keyboard" {
   expect narration(tab) == "Bruno rolled a 6, and it spread to Theo. The score held."
 }
 
-test "a key acts on the singer whom the podium is talking about" {
+test "Y acts on the singer whom the podium is talking about" {
   tab = open_choir_one()
   tab.click(seat(0))
   tab.hover(seat(7))

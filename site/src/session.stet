@@ -72,6 +72,9 @@ pub fn toggle_mint(seat: Seat) {
   sound.peppermint()
 }
 
+// The singer under the pointer comes first, protected or not, so that a second press undoes the first.
+pub fn toggle_mint_by_key() { toggle_mint(@hovered else @chosen else return) }
+
 pub fn mint_move(seat: Seat) -> Move {
   if concerts.current.choir.has_mint[seat] { :take_mint(seat) } else { :give_mint(seat) }
 }
