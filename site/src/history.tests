@@ -25,3 +25,12 @@ test "an empty list says so, and leads to tonight's choir" {
   tab.click("Go to tonight’s choir")
   expect tab.is_visible("Tonight’s choir") and tab.count(css(".history")) == 0
 }
+
+test "a tab that's been open since yesterday leads to the new day's choir" {
+  set_time_limit(120s)
+  tab = open_choir_one()
+  wait(24h)
+  tab.click("Your concerts")
+  tab.click("Go to tonight’s choir")
+  expect tab.address() == "/?choir=20270302"
+}
