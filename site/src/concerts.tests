@@ -144,3 +144,22 @@ test "whatever is done with other choirs in another tab, a concert looks just th
 
   expect beside_another == alone
 }
+
+// The clock starts just after 09:00 on 1 March.
+test "at any hour, only that day's choir is called tonight's, and no game is interrupted" {
+  set_time_limit(120s)
+  first = open_choir(20270301)
+  first.visit("/")
+  start_yawn(first, 7)
+  wait(5m)
+  playing = dice(first)
+  tabs = [first, open_choir(20270302), open_choir(20270303)]
+  for hour in 10..=50 {
+    wait(1h)
+    for day, tab in tabs {
+      expect tab.is_visible("Tonight’s choir") == (day == hour / 24)
+    }
+
+    expect dice(first) == playing
+  }
+}
