@@ -12,13 +12,23 @@ import ./understudy
 live saved =
   storage.slot("concerts", Diary {}, on.outside_change: show.clear_unless_about(@current))
 
-// It's fixed when the page loads, so that midnight doesn't interrupt a game.
 pub var tonight = choir_for(local_date())
+
+// It's fixed when the page loads, so that midnight doesn't interrupt a game.
+var default_choir = @tonight
+
+// One long sleep would wake late on a device that has itself been asleep.
+task follow_the_date {
+  loop {
+    await sleep(1m)
+    @tonight = choir_for(local_date())
+  }
+}
 
 live asked_for: ChoirNumber? = parse_number(router.query("choir") else "")
 
 pub live is_address_wrong = router.query("choir") is not none and @asked_for is none
-pub live number: ChoirNumber = @asked_for else @tonight
+pub live number: ChoirNumber = @asked_for else @default_choir
 pub live entries = @saved.value.entries
 pub live current: Game = @saved.value.concert(@number)
 
