@@ -163,3 +163,14 @@ test "at any hour, only that day's choir is called tonight's, and no game is int
     expect dice(first) == playing
   }
 }
+
+// A test's random numbers are the same on every run, and these are the first choirs that it draws.
+const draws: List<Int> = [601809, 546366]
+
+test "conducting another choir doesn't open one that's finished" {
+  tab = open_choir(draws[0])
+  end_early(tab)
+  tab.click("Skip")
+  tab.click("Conduct another")
+  expect narration(tab) == "Choose a singer to reroll."
+}
