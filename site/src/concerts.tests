@@ -1,3 +1,4 @@
+import json
 import test_tabs { BrowserTab, becomes_true, css, open_blank_tab, open_tab, role, wait }
 import ./page_helpers {
   count_in_seats, dice, end_early, has_left, narration, open_choir, open_choir_one, play_six_yawns,
@@ -173,4 +174,16 @@ test "conducting another choir doesn't open one that's finished" {
   tab.click("Skip")
   tab.click("Conduct another")
   expect narration(tab) == "Choose a singer to reroll."
+}
+
+test "a new choir is the first to be drawn that's neither open nor in the diary" {
+  (open, played) = (each(1, draws[0]), each(2, draws[0]))
+  var diary = Diary {}
+  expect diary.play(ChoirNumber(played), each(Move.yawn(7), Move.give_mint(7), Move.finish))
+  tab = open_blank_tab()
+  tab.store(:local, "concerts", json.encode(diary))
+  tab.visit("/?choir={open}")
+  tab.click("New choir")
+  expected = if draws[0] == open or draws[0] == played { draws[1] } else { draws[0] }
+  expect tab.address() == "/?choir={expected}"
 }
