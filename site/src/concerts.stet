@@ -43,7 +43,14 @@ pub fn play(move: Move) -> Bool {
   @saved.change(it => it.play(open, move))
 }
 
-pub fn open_new_choir() { router.push("?choir={1 + Random.below(999_999)}") }
+pub fn open_new_choir() {
+  var drawn = @number
+  while drawn == @number or @entries.any(entry => entry.number == drawn) {
+    drawn = ChoirNumber(1 + Random.below(999_999))
+  }
+
+  router.push("?choir={drawn}")
+}
 
 pub fn link() -> Text {
   "{window.location.origin}{window.location.pathname}?choir={@number}"
