@@ -9,8 +9,16 @@ import ./game { ChoirNumber, Game, Move }
 import ./show
 import ./understudy
 
-live saved =
-  storage.slot("concerts", Diary {}, on.outside_change: show.clear_unless_about(@current))
+// Earlier versions kept the diary here. It's read until the next move is saved, and never written.
+live old_diary = storage.slot("concerts", Diary {})
+
+// Unlike the usual area, this one outlasts a crash of the browser.
+live saved = storage.slot(
+  "concerts",
+  @old_diary.value,
+  area: :unsent,
+  on.outside_change: show.clear_unless_about(@current),
+)
 
 pub var tonight = choir_for(local_date())
 

@@ -68,14 +68,14 @@ test "a question that's left open doesn't end another choir's concert" {
 test "saved moves that break the rules are passed over, and nonsense is ignored" {
   tab = open_choir_one()
   tab.right_click(seat(0))
-  stored = tab.stored(:local, "concerts") else panic("nothing was saved")
+  stored = tab.stored(:unsent, "concerts") else panic("nothing was saved")
   (_, some(rest)) = stored.cut_text(`"moves":[`) else panic("no moves were saved")
   (mint, _) = rest.cut(']')
   mints = List.filled_by(5, i => mint.replace("0", "{i}"))
-  tab.store(:local, "concerts", stored.replace(mint, mints.join(",")))
+  tab.store(:unsent, "concerts", stored.replace(mint, mints.join(",")))
   tab.reload()
   expect count_in_seats(tab, ".peppermint") == "11100 00000 00000 00000"
-  tab.store(:local, "concerts", "[nonsense")
+  tab.store(:unsent, "concerts", "[nonsense")
   tab.reload()
   expect dice(tab) == deal and tab.count(css(".stage .peppermint")) == 0
 }
@@ -180,10 +180,22 @@ test "a new choir is the first to be drawn that's neither open nor in the diary"
   (open, played) = (each(1, draws[0]), each(2, draws[0]))
   var diary = Diary {}
   expect diary.play(ChoirNumber(played), each(Move.yawn(7), Move.give_mint(7), Move.finish))
-  tab = open_blank_tab()
-  tab.store(:local, "concerts", json.encode(diary))
-  tab.visit("/?choir={open}")
+  tab = open_choir(open)
+  tab.store(:unsent, "concerts", json.encode(diary))
   tab.click("New choir")
   expected = if draws[0] == open or draws[0] == played { draws[1] } else { draws[0] }
   expect tab.address() == "/?choir={expected}"
+}
+
+test "concerts that an earlier version saved are carried on" {
+  old_text = `{"entries":[{"number":1,"moves":[{"yawn":15}]},{"number":2,"moves":["finish"]}]}`
+  tab = open_choir_one()
+  tab.store(:local, "concerts", old_text)
+  tab.reload()
+  expect dice(tab) == after_bruno
+  start_yawn(tab, 12)
+  tab.reload()
+  expect dice(tab) == "54435 11364 62154 61311" and has_left(tab, "4 yawns")
+  tab.visit("/?choir=2")
+  expect tab.count(css(".program")) == 1 and tab.stored(:local, "concerts") == old_text
 }
