@@ -1,5 +1,6 @@
 // The concert hall: how the parts of the page are put together.
 import icons { Icon }
+import random
 import site
 import widgets/dialog
 import widgets/shortcuts
@@ -29,7 +30,14 @@ claim never uses game.Game.play except [game.replay, understudy.conduct]
 
 // Nor is a move tried out in a copy of the diary.
 claim never uses diary.Diary.play except [concerts.play]
-claim never uses game.replay except [diary.Diary.concert, history.line_for]
+claim never uses game.replay except [diary.Diary.concert]
+
+// The saved diary changes only by a move, so none can be played and then undone.
+claim never uses Storage.set except [concerts.play, sound.toggle]
+
+// The trials are rolled when the page is built, so only the real rolls run the generator.
+claim never uses random.new except [game.real_rolls]
+claim never uses random.stream except [game.real_rolls]
 
 var shows_help = false
 var shows_history = false

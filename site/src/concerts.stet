@@ -10,7 +10,7 @@ import ./show
 import ./understudy
 
 // Earlier versions kept the diary here. It's read until the next move is saved, and never written.
-live old_diary = storage.slot("concerts", Diary {})
+live old_diary = storage.slot("concerts", Diary())
 
 // Unlike the usual area, this one outlasts a crash of the browser.
 live saved = storage.slot(
@@ -37,14 +37,16 @@ live asked_for: ChoirNumber? = parse_number(router.query("choir") else "")
 
 pub live is_address_wrong = router.query("choir") is not none and @asked_for is none
 pub live number: ChoirNumber = @asked_for else @default_choir
-pub live entries = @saved.value.entries
-pub live current: Game = @saved.value.concert(@number)
+pub live played = @saved.value.numbers()
+pub live current: Game = as_saved(@number)
 
 // The understudy plays only afterward, since its score would hint at the rolls to come.
 live is_over = @current.is_over()
 pub live rival_score: Int? = if @is_over { understudy.conduct(@number).score() } else { none }
 
 fn local_date() -> time.Date { time.date(Clock.now() + 1m * Window.utc_offset_minutes()) }
+
+pub fn as_saved(of: ChoirNumber) -> Game { @saved.value.concert(of) }
 
 pub fn play(move: Move) -> Bool {
   open = @number
@@ -53,9 +55,7 @@ pub fn play(move: Move) -> Bool {
 
 pub fn open_new_choir() {
   var drawn = @number
-  while drawn == @number or @entries.any(entry => entry.number == drawn) {
-    drawn = ChoirNumber(1 + Random.below(999_999))
-  }
+  while drawn == @number or @played.has(drawn) { drawn = ChoirNumber(1 + Random.below(999_999)) }
 
   router.push("?choir={drawn}")
 }

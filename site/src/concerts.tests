@@ -177,13 +177,13 @@ test "conducting another choir doesn't open one that's finished" {
 }
 
 test "a new choir is the first to be drawn that's neither open nor in the diary" {
-  (open, played) = (each(1, draws[0]), each(2, draws[0]))
-  var diary = Diary {}
-  expect diary.play(ChoirNumber(played), each(Move.yawn(7), Move.give_mint(7), Move.finish))
+  (open, known) = (each(1, draws[0]), each(2, draws[0]))
+  var diary = Diary()
+  expect diary.play(ChoirNumber(known), each(Move.yawn(7), Move.give_mint(7), Move.finish))
   tab = open_choir(open)
   tab.store(:unsent, "concerts", json.encode(diary))
   tab.click("New choir")
-  expected = if draws[0] == open or draws[0] == played { draws[1] } else { draws[0] }
+  expected = if draws[0] == open or draws[0] == known { draws[1] } else { draws[0] }
   expect tab.address() == "/?choir={expected}"
 }
 

@@ -6,12 +6,17 @@ import ./game { ChoirNumber, Game, Move, after_move, after_moves, replay }
 
 const most_entries = 200
 
-pub data Entry { number: ChoirNumber, moves: List<Move> }
+type Entry { number: ChoirNumber, moves: List<Move> }
 pub Entry is Json
 
-// The concert that was played most recently comes first.
-pub data Diary { entries: List<Entry> = [] }
+// The concert that was played most recently comes first. The entries are private, since whoever can
+// make up a list of moves can see the rolls that it leads to.
+pub type Diary { entries: List<Entry> = [] }
 pub Diary is Json
+
+pub fn Diary.new() -> Diary { Diary {} }
+
+pub fn Diary.numbers(self) -> List<ChoirNumber> { @entries.map(entry => entry.number) }
 
 pub fn Diary.concert(self, number: ChoirNumber) -> Game {
   claim result == after_moves(Game(number), @moves_of(number))

@@ -3,17 +3,16 @@ import fields
 import extra/data_table
 import widgets/dialog
 import ./concerts
-import ./diary { Entry }
-import ./game { replay }
+import ./game { ChoirNumber }
 
 data Line { number: Int, title: Text, score: Int, longest_chain: Int, state: Text }
 Line is fields.Fields
 
-fn line_for(entry: Entry) -> Line {
-  concert = replay(entry.number, entry.moves)
+fn line_for(number: ChoirNumber) -> Line {
+  concert = concerts.as_saved(number)
   Line {
-    number: entry.number,
-    title: concerts.title(entry.number),
+    number,
+    title: concerts.title(number),
     score: concert.score(),
     longest_chain: concert.chains.map(chain => chain.links.size).max() else 0,
     state: if concert.is_over() {
@@ -31,7 +30,7 @@ pub view History(on.close) {
     data_table.column("longest_chain", "Longest chain", numeric: true),
     data_table.column("score", "Score", numeric: true),
   ]
-  live lines = concerts.entries.map(entry => line_for(entry))
+  live lines = concerts.played.map(number => line_for(number))
   live table = data_table.table(@lines, line => "{line.number}", @columns, is_paged: false)
 
   <dialog.Dialog class="history" aria-label="Your concerts" on.close={on.close()}>
