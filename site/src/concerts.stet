@@ -39,10 +39,7 @@ pub live is_address_wrong = router.query("choir") is not none and @asked_for is 
 pub live number: ChoirNumber = @asked_for else @default_choir
 pub live played = @saved.value.numbers()
 pub live current: Game = as_saved(@number)
-
-// The understudy plays only afterward, since its score would hint at the rolls to come.
-live is_over = @current.is_over()
-pub live rival_score: Int? = if @is_over { understudy.conduct(@number).score() } else { none }
+pub live rival_score: Int? = understudy.score_beside(@current)
 
 fn local_date() -> time.Date { time.date(Clock.now() + 1m * Window.utc_offset_minutes()) }
 

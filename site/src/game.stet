@@ -15,7 +15,7 @@ pub type Move = yawn(seat: Seat) | give_mint(seat: Seat) | take_mint(seat: Seat)
 pub Move is Json
 
 pub type Game {
-  number: ChoirNumber,
+  pub readonly number: ChoirNumber,
   pub readonly choir: Choir,
   pub readonly chains: List<Chain> = [],
   has_finished_early: Bool = false,

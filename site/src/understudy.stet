@@ -12,7 +12,15 @@ const mint_price = 0.7
 
 data Plan { yawner: Seat, protected: Seat?, worth: F64 }
 
-pub fn conduct(number: ChoirNumber) -> Game {
+// What the understudy scores with the same choir. Its dice would show the rolls to come, so they
+// stay in this file, and even its score would hint at them, so that's none until the concert ends.
+pub fn score_beside(concert: Game) -> Int? {
+  claim (result is not none) == concert.is_over()
+
+  if concert.is_over() { conduct(concert.number).score() } else { none }
+}
+
+fn conduct(number: ChoirNumber) -> Game {
   // It plays a whole concert, and makes no move but those that `next_moves` picks from what shows.
   claim result.is_over() and any turns in 1..=6 { after_turns(Game(number), turns) == result }
 
