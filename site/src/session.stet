@@ -72,7 +72,8 @@ pub fn toggle_mint(seat: Seat) {
   sound.peppermint()
 }
 
-// The singer under the pointer comes first, protected or not, so that a second press undoes the first.
+// The singer under the pointer comes first, protected or not, so that a second press undoes the
+// first.
 pub fn toggle_mint_by_key() { toggle_mint(@hovered else @chosen else return) }
 
 pub fn mint_move(seat: Seat) -> Move {

@@ -29,6 +29,7 @@ fn conduct(number: ChoirNumber) -> Game {
   while not game.is_over() {
     invariant after_turns(Game(number), turns) == game
     invariant if game.is_over() { 1 <= turns <= 6 } else { turns == game.chains.size }
+    decreases 6 - turns
 
     spec before = game
     moves = next_moves(game.choir, game.mints_left() > 0)
@@ -40,7 +41,11 @@ fn conduct(number: ChoirNumber) -> Game {
         game.is_over() or game.chains.size == turns + 1
       }
 
-      if not game.play(move) { panic("the understudy made a move that isn't allowed") }
+      invariant if made == 0 { game == before }
+      invariant if made == 1 and moves is [:give_mint(_), :yawn(seat)] { game.allows(:yawn(seat)) }
+
+      was_allowed = game.play(move)
+      prove was_allowed
     }
 
     spec turns += 1
@@ -58,6 +63,10 @@ spec fn after_turns(start: Game, turns: Int) -> Game? {
 fn next_moves(choir: Choir, has_mints: Bool) -> List<Move> {
   claim never uses game.real_rolls
   claim result is [:finish] | [:yawn(_)] | [:give_mint(_), :yawn(_)]
+  claim if result is [:yawn(yawner)] { not choir.has_mint[yawner] }
+  claim if result is [:give_mint(seat), :yawn(yawner)] {
+    has_mints and seat != yawner and not choir.has_mint[seat] and not choir.has_mint[yawner]
+  }
 
   best = plans(choir, has_mints).max_by(plan => plan.worth) else return [:finish]
   if best.worth < 0.0 { return [:finish] }
@@ -70,6 +79,8 @@ fn next_moves(choir: Choir, has_mints: Bool) -> List<Move> {
 
 // Every yawn, with no peppermint and with one for each neighbor.
 fn plans(choir: Choir, has_mints: Bool) -> List<Plan> {
+  claim every plan in result { is_playable(plan, choir, has_mints) }
+
   var found = List<Plan>()
   for number in 0..seat_count {
     yawner = Seat(number)
@@ -92,4 +103,11 @@ fn plans(choir: Choir, has_mints: Bool) -> List<Plan> {
   }
 
   found
+}
+
+spec fn is_playable(plan: Plan, choir: Choir, has_mints: Bool) -> Bool {
+  not choir.has_mint[plan.yawner]
+    and if plan.protected is some(seat) {
+      has_mints and seat != plan.yawner and not choir.has_mint[seat]
+    }
 }

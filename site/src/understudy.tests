@@ -29,3 +29,8 @@ test "each yawn is the one that it would pick from the dice that were showing" {
     expect concert.choir == showing
   }
 }
+
+test "its score is for the player's own choir" {
+  number = ChoirNumber(each(1..=3))
+  expect score_beside(game.replay(number, [:yawn(0), :finish])) == conduct(number).score()
+}
