@@ -108,3 +108,21 @@ test "a concert in which no yawn spread says so" {
   tab.click("Skip")
   expect tab.is_visible("No yawn was caught all night.")
 }
+
+test "the final chord gives every row its turn, from the top" {
+  tab = open_choir_one()
+  end_early(tab)
+  var said = List<Text>()
+  while tab.count(css(".skip")) > 0 {
+    if said.last() != narration(tab) { said.push(narration(tab)) }
+    wait(500ms)
+  }
+
+  expect said == [
+    "The sopranos sing two pairs, for 7.",
+    "The altos sing a pair, for 2.",
+    "The tenors sing three alike, for 10.",
+    "The basses sing three alike, for 10.",
+    "All together now!",
+  ]
+}
