@@ -5,11 +5,19 @@ A reroll game on a choir of twenty dice. Each of the four rows scores for its be
 Press a singer to see the odds, and press again to make them yawn. The arrows, Y and P do the same from the keyboard, and a right-click gives a peppermint. There's a new choir each day, and `?choir=26` in the address opens the same dice for anyone.
 
     stet run --watch    # serves it at http://127.0.0.1:8080
-    stet test           # some tests need Chromium
+    stet test --scripts # some tests need Chromium, and the script needs Python
     stet prove
     stet release        # writes the site to site/dist
 
 It's written in Stet, whose pages are experimental. It has been tried only in Chromium.
+
+## Questions for the owner
+
+- **Should the rolls be secret?** They follow from the choir's number, so anyone can learn them in a private window, or from the code, and then play a perfect concert. Fresh rolls would stop that, but friends would then share only the deal.
+- **Is it right to forget all but the latest 200 concerts?** One that's forgotten, even unfinished, can be played afresh with its rolls known. So can one whose moves couldn't be saved because storage was full, which the page does report.
+- **What should happen to a damaged diary?** If one saved move can't be read, the page leaves out the whole diary and says nothing. It could keep the other concerts, and say so. The page itself never writes such a move.
+- **Should a reload after midnight stay with an unfinished concert?** At the plain address it opens the new day's choir, and the other is in "Your concerts".
+- **Should Mute and Skip stop a note that has begun?** The final chord rings on for up to 2.6 seconds.
 
 ## The rules that it keeps
 
@@ -22,19 +30,19 @@ It's written in Stet, whose pages are experimental. It has been tried only in Ch
 - A yawn starts at the chosen die, and changes only the dice in its chain. No other move changes a number, so each chain starts from the numbers that the last one left.
 - A real roll depends only on the choir's number, which yawn it is and the seat, so no forecast can alter it.
 - A concert has at most six yawns and three peppermints. It ends at the sixth yawn or when you ask, and then nothing changes. Until then, any unprotected die can be made to yawn, or be given a peppermint if one is left. A peppermint comes or goes only where it's asked to, and can be taken back just until the next yawn.
-- The page makes its moves through the diary, which records one exactly when these rules allow it, and rebuilds the very game that they give, whatever moves were saved. A move changes no other concert, except that a full diary forgets the oldest.
-- A row scores the best harmony that it holds, and the score is the sum of the four rows.
+- The page makes its moves through the diary, which records one exactly when these rules allow it, and rebuilds the very game that they give, whatever moves were saved. A move changes no other concert, except that a full diary forgets the one played longest ago.
+- A row scores the best harmony that it holds, and twenty dice score the sum of their four rows. What each harmony is worth, and that the right dice are scored, is only tested.
 - A forecast depends only on the dice and peppermints that show, so two concerts that look alike get the same one, whatever rolls they have in store. It never gives a protected die any risk, even once the peppermint is eaten.
 - A die's risk is the share of the 600 trials in which it rerolled, to within a percentage point. Each trial follows the rules of a real yawn, and its change in score counts the whole chain.
-- The understudy plays a whole concert, and picks every move from the dice and peppermints that show at the time.
-- The chain that's picked for the replay rerolled the most dice, and is the earliest if there's a tie. The show at the end of a concert, even one that ended early, goes from the final chord to playing back that chain, unless it's cut short or nobody has yawned.
+- The understudy plays a whole concert of allowed moves, and picks each from the dice and peppermints that show at the time. It gives a score only beside a concert that's over.
+- The chain that's picked for the replay rerolled the most dice, and is the earliest if there's a tie. The show at the end of a concert, even one that ended early, goes from the final chord to playing back that chain, unless it's cut short or nobody has yawned. What cuts it short, and that it steps through every row and every die, is only tested.
 - A frame of a chain has the peppermints of that moment, and each die keeps its old number until it lands.
 
-**Checked by the compiler:** the forecast and the understudy's choice of move never call the function that makes the real rolls. No view, and nothing in session.stet, can play a copy of a game or run the generator for itself. The exception is history.stet, which rebuilds past concerts. These limits are in package.stet and at the top of app.stet.
+**Checked by the compiler:** the forecast and the understudy's choice of move never call the function that makes the real rolls. Only diary.stet and the understudy can play a game, and only diary.stet can build a diary's entries. While the page runs, only the real rolls start a seeded generator, and only a move or the mute button writes to Stet's storage. These limits are in package.stet and at the top of app.stet.
 
-**Where the proofs stop.** They're about calls that return, and those about the show rely on Stet's experimental model of a page. None says what a view draws, or that concerts.stet and session.stet hand the rules the right concert, move and frame, and start the show. And since concerts.stet and history.stet have to rebuild games, code that's added there could still see ahead by making up a list of moves. Tests cover that stretch. They play whole concerts on the page beside a `Game`, and compare each frame of every yawn and of the replay. Before each of one concert's six yawns, they also check that every singer's forecast follows from what's on the stage. The rolls aren't secret from someone who reads the code, or who plays the same choir in another browser.
+**Where the proofs stop.** They're about calls that return, and those about the show rely on Stet's experimental model of a page. None says what a view draws, or that concerts.stet and session.stet hand the rules the right concert, move and frame, and start the show. The limits trust game.stet, diary.stet, understudy.stet, `concerts.play` and `sound.toggle`, so code that's added there could still see ahead. So could code that does a library's work by hand. Tests cover that stretch. They play whole concerts on the page beside a `Game`, and compare each frame of every yawn and of the replay. Before each of one concert's six yawns, they also check that every singer's forecast follows from what's on the stage.
 
-**Only tested:** all that the page draws and says, and that the understudy's score stays hidden until the end. Also how close the trials come to the true odds, the forecast's averages, the fairness of the dice, that a choir's number keeps its rolls from one version to the next, which dice are lit, how well the understudy plays, and saving in the browser. The tests check the notes' pitches and that every sound plays without an error, but nobody has listened to them.
+**Only tested:** all that the page draws and says, and whom each key acts on. Also how close the trials come to the true odds, the forecast's averages, the fairness of the dice, that a choir's number keeps its rolls from one version to the next, which dice are lit, how well the understudy plays, and saving in the browser, for which test/crash.py kills a real one. The tests check the notes' pitches and that every sound plays without an error, but nobody has listened to them.
 
 ## Where the brief was silent
 
@@ -43,7 +51,9 @@ It's written in Stet, whose pages are experimental. It has been tried only in Ch
 - A peppermint can be taken back until the next yawn, and after that it lasts for the concert. A protected die can't be chosen to yawn either.
 - You can sing the final chord early. If nobody has yawned, there's no replay.
 - A chain's length is how many dice it rerolled, counting every branch.
-- Each choir is played once in a browser. Moves are saved as they're made, so a reload can't take back a roll. The latest 200 concerts are kept.
+- Each choir is played once in a browser. Moves are saved as they're made, so neither a reload nor a crash takes back a roll. The latest 200 concerts are kept, and a new choir is never one of those.
+- Y acts on the singer whose forecast is showing. P acts on the one under the pointer, or else the chosen one.
+- A yawn, the final chord and a replay each scroll the stage into view. Another tab stops one only by making a move in the same concert.
 
 ## The code
 

@@ -1,5 +1,5 @@
-// Which concert is open. The address says so, and the moves are saved as they're made, so a reload
-// can neither lose a game nor take back a bad roll.
+// Which concert is open: the one in the address, or else that of the day on which the page loaded.
+// Moves are saved as they're made, so a reload can neither lose a game nor take back a bad roll.
 import browser
 import router
 import storage
