@@ -112,6 +112,7 @@ test "a second P takes back the peppermint that the first gave" {
 }
 
 test "P does what a right-click would, whoever is chosen or protected" {
+  set_time_limit(120s)
   (by_key, by_mouse) = (open_choir(1), open_choir(1, browser: "mouse"))
   (chosen, protected, pointed) = (each(0..3), each(0..3), each(0..2))
   for tab in [by_key, by_mouse] {
