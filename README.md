@@ -11,13 +11,26 @@ Press a singer to see the odds, and press again to make them yawn. The arrows, Y
 
 It's written in Stet, whose pages are experimental. It has been tried only in Chromium.
 
-## Questions for the owner
+## Going over a concert
 
-- **Should the rolls be secret?** They follow from the choir's number, so anyone can learn them in a private window, or from the code, and then play a perfect concert. Fresh rolls would stop that, but friends would then share only the deal.
-- **Is it right to forget all but the latest 200 concerts?** One that's forgotten, even unfinished, can be played afresh with its rolls known. So can one whose moves couldn't be saved because storage was full, which the page does report.
-- **What should happen to a damaged diary?** If one saved move can't be read, the page leaves out the whole diary and says nothing. It could keep the other concerts, and say so. The page itself never writes such a move.
-- **Should a reload after midnight stay with an unfinished concert?** At the plain address it opens the new day's choir, and the other is in "Your concerts".
-- **Should Mute and Skip stop a note that has begun?** The final chord rings on for up to 2.6 seconds.
+Once your concert is over, there are notes on it and on the understudy's, even if it was saved before there were notes. Each yawn has a line, and so does a final chord that was sung early.
+
+- A line's **forecast** is the average change that the page shows for that singer, with the dice and peppermints of that moment, to a tenth. Its **luck** is the real change less the forecast.
+- Its **best choice** has the highest forecast, by the tenths that show, among every unprotected singer and the final chord, whose forecast is 0. A tie goes to the choice that was made, or else to the first singer from the top left, with the final chord last. The **points passed up** are the best forecast less the line's own.
+- There's no hindsight: a forecast, a best choice and the points passed up depend only on what showed then, and on the choice made.
+- The score as dealt, plus the total forecast, plus the total luck, is exactly the final score, in the figures that show.
+- Nothing of the notes or the understudy's concert shows until your own concert with that choir is over.
+
+Press a line to **look back** at the page as it stood then. You can see any unprotected singer's forecast, play that yawn's chain, step to the line before or after, or return to your own final chord. Looking back never changes a concert, and it ends if you reload or open another choir.
+
+## Limits
+
+- **The best choice looks one yawn ahead, and doesn't judge where peppermints went.**
+- **Friends share the rolls.** They follow from the choir's number, so anyone can learn them in a private window, or from the code, and then play a perfect concert.
+- **The latest 200 concerts are kept.** One that's forgotten, even unfinished, can be played afresh with its rolls known. So can one whose moves couldn't be saved because storage was full, which the page does report.
+- **A damaged diary is left out.** If one saved move can't be read, the page leaves out the whole diary and says nothing. The page itself never writes such a move.
+- **A reload after midnight opens the new day's choir,** at the plain address. An unfinished concert is still in "Your concerts".
+- **A note that has begun may finish,** even after Mute or Skip. The final chord rings on for up to 2.6 seconds.
 
 ## The rules that it keeps
 
