@@ -29,6 +29,9 @@ fn roll_trials() -> List<Faces> {
   rolled
 }
 
+// Points to a tenth, which add up exactly.
+pub type Points = Decimal(1)
+
 pub data Forecast {
   first: Seat,
   trials: Int,
@@ -119,6 +122,12 @@ pub fn Forecast.risk(self, seat: Seat) -> Int {
 }
 
 pub fn Forecast.average_change(self) -> F64 { F64(@changes.sum()) / F64(@trials) }
+
+// The average change as the page writes it. An average that's halfway between two tenths is written
+// as whichever its float is nearer, so rounding it in any other way would sometimes disagree.
+pub fn Forecast.as_shown(self) -> Points {
+  Points.read(@average_change().to_fixed(1)) else panic("an average is a small number")
+}
 
 pub fn Forecast.average_change_on(self, rolled: Face) -> F64 {
   F64(@changes[rolled - 1] * 6) / F64(@trials)

@@ -1,4 +1,5 @@
 import ./helpers { choir_of }
+import ./words
 
 test "in each set of six trials, every die rolls every number" {
   expect trials.size == 600 and trials == roll_trials()
@@ -44,4 +45,15 @@ test "the shading is close to what many fresh rolls give" (choir: Choir, first: 
 
   forecast = estimate(choir, first)
   for seat, count in rerolls { expect (forecast.risk(Seat(seat)) - count / 20).abs() <= 5 }
+}
+
+// A choir scores from 8 to 200, so no trial changes the score by more than 192.
+test "every possible average is rounded to the tenth that the page writes" {
+  set_time_limit(120s)
+  for sum in -192 * trial_count..=192 * trial_count {
+    changes = [sum, 0, 0, 0, 0, 0]
+    forecast = Forecast { first: 0, trials: trial_count, rerolls: [0; seat_count], changes }
+    expect words.signed_points(forecast.as_shown())
+      == words.signed(forecast.average_change(), places: 1)
+  }
 }

@@ -2,6 +2,7 @@
 import ./cast
 import ./chain { Chain }
 import ./choir { Choir, Row }
+import ./forecast { Points }
 import ./scoring
 
 // Writes a change with its sign, as in "+3", "−2.5" or "±0".
@@ -9,6 +10,11 @@ pub fn signed(change: F64, places: Int = 0) -> Text {
   size = change.abs().to_fixed(places)
   if size == 0.0.to_fixed(places) { return "±0" }
   if change > 0.0 { "+{size}" } else { "−{size}" }
+}
+
+pub fn signed_points(points: Points) -> Text {
+  if points == 0.0 { return "±0" }
+  if points > 0.0 { "+{points}" } else { "−{points.abs()}" }
 }
 
 pub fn summary(chain: Chain) -> Text {
