@@ -39,7 +39,8 @@ pub live is_address_wrong = router.query("choir") is not none and @asked_for is 
 pub live number: ChoirNumber = @asked_for else @default_choir
 pub live played = @saved.value.numbers()
 pub live current: Game = as_saved(@number)
-pub live rival_score: Int? = understudy.score_beside(@current)
+live rival: Game? = understudy.concert_beside(@current)
+pub live rival_score: Int? = @rival?.score()
 
 fn local_date() -> time.Date { time.date(Clock.now() + 1m * Window.utc_offset_minutes()) }
 

@@ -12,12 +12,12 @@ const mint_price = 0.7
 
 data Plan { yawner: Seat, protected: Seat?, worth: F64 }
 
-// What the understudy scores with the same choir. Its dice would show the rolls to come, so they
-// stay in this file, and even its score would hint at them, so that's none until the concert ends.
-pub fn score_beside(concert: Game) -> Int? {
+// The understudy's concert with the same choir. Its dice show the rolls to come, and even its score
+// would hint at them, so it's none until the player's concert ends.
+pub fn concert_beside(concert: Game) -> Game? {
   claim (result is not none) == concert.is_over()
 
-  if concert.is_over() { conduct(concert.number).score() } else { none }
+  if concert.is_over() { conduct(concert.number) } else { none }
 }
 
 fn conduct(number: ChoirNumber) -> Game {

@@ -30,7 +30,7 @@ test "each yawn is the one that it would pick from the dice that were showing" {
   }
 }
 
-test "its score is for the player's own choir" {
+test "its concert is with the player's own choir" {
   number = ChoirNumber(each(1..=3))
-  expect score_beside(game.replay(number, [:yawn(0), :finish])) == conduct(number).score()
+  expect concert_beside(game.replay(number, [:yawn(0), :finish])) == conduct(number)
 }
