@@ -12,11 +12,11 @@ import ./game
 import ./help { Help }
 import ./history { History }
 import ./keys { Shortcut }
+import ./notebook { Notebook }
 import ./podium { Podium }
 import ./review { Review }
 import ./scoreboard { Scoreboard }
 import ./session
-import ./show
 import ./sound
 import ./stage { Stage }
 import ./understudy
@@ -59,6 +59,7 @@ view Page() {
     <main>
       <Stage/>
       <Wings/>
+      if session.shows_review { <Notebook/> }
     </main>
     if @shows_help { <Help on.close={@shows_help = false}/> }
     if @shows_history { <History on.close={@shows_history = false}/> }
@@ -111,7 +112,7 @@ view Wings() {
       <button disabled={not session.can_move} on.click={session.finish_early()}>
         "Sing the final chord now"
       </button>
-    } else if show.scene is :still | :replaying {
+    } else if session.shows_review {
       <Review/>
     }
   </div>

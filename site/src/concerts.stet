@@ -6,6 +6,7 @@ import storage
 import time
 import ./diary { Diary, choir_for, parse_number }
 import ./game { ChoirNumber, Game, Move }
+import ./notes { Notes }
 import ./show
 import ./understudy
 
@@ -19,6 +20,8 @@ live saved = storage.slot(
   area: :unsent,
   on.outside_change: show.clear_unless_about(@current),
 )
+
+pub type Conductor = player | understudy
 
 pub var tonight = choir_for(local_date())
 
@@ -41,6 +44,14 @@ pub live played = @saved.value.numbers()
 pub live current: Game = as_saved(@number)
 live rival: Game? = understudy.concert_beside(@current)
 pub live rival_score: Int? = @rival?.score()
+
+// Both are none until the player's concert is over.
+pub live own_notes: Notes? = notes.on(@current)
+pub live rival_notes: Notes? = if @rival is some(concert) { notes.on(concert) } else { none }
+
+pub fn notes_of(conductor: Conductor) -> Notes? {
+  if conductor == :player { @own_notes } else { @rival_notes }
+}
 
 fn local_date() -> time.Date { time.date(Clock.now() + 1m * Window.utc_offset_minutes()) }
 

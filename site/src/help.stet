@@ -29,6 +29,20 @@ pub view Help(on.close) {
         "is the chance of catching the yawn. It comes from trial rolls, which know nothing of the real ones."
       </li>
     </ul>
+    <h3>"Choices or luck?"</h3>
+    <p>
+      "At the end there are notes on your concert, and on that of a computer that conducted the same choir."
+    </p>
+    <ul>
+      <li>
+        <b>"Luck "</b>
+        "is the real change in score, less the forecast: the average change that showed for that singer."
+      </li>
+      <li>
+        <b>"Points passed up "</b>
+        "are the best choice’s forecast, less that of the choice made. The best choice is the singer with the highest forecast, or the final chord, whose forecast is 0. It looks just one yawn ahead, and takes the peppermints as they were."
+      </li>
+    </ul>
     <h3>"Keys"</h3>
     <p>"Tab to the choir, and move about it with the arrows."</p>
     <shortcuts.Sheet commands={keys.commands}/>

@@ -65,6 +65,23 @@ pub fn end_early(tab: BrowserTab) {
   tab.click("Sing it")
 }
 
+// Makes these singers yawn, and waits for the last show to end.
+pub fn play_yawns(tab: BrowserTab, seats: [Int]) {
+  for number in seats {
+    start_yawn(tab, number)
+    wait(30s)
+  }
+}
+
+// Opens choir 1 as an earlier visit left it, after the yawns of `play_six_yawns`.
+pub fn open_saved_concert() -> BrowserTab {
+  moves = [7, 4, 3, 13, 18, 0].map(number => "\{\"yawn\":{number}}").join(",")
+  tab = open_choir_one()
+  tab.store(:unsent, "concerts", `{"entries":[{"number":1,"moves":[` + moves + "]}]}")
+  tab.reload()
+  tab
+}
+
 // Points at a singer. What the page then says has to follow from `shown` alone, which leaves no
 // room for the real rolls.
 pub fn expect_honest_forecast(tab: BrowserTab, shown: Choir, first: Seat) {

@@ -17,8 +17,9 @@
 .moves button { min-height: 44px; padding-inline: 6px; font-weight: 700 }
 .moves .mint:enabled { color: var(--mint) }
 
-/* The verdict takes two lines, and nothing should move when it arrives. */
+/* The verdict and the comparison take two lines each, and nothing should move when they arrive. */
 .finale .narration { min-height: 2.6em }
+.comparison { min-height: 2.7em; margin: -4px 0 0; color: var(--drowsy); line-height: 1.35 }
 
 /* On a short phone the buttons stay in reach while the stage is in view. */
 @media (width < 880px) {

@@ -12,6 +12,7 @@ pub view Podium() {
   <section class="podium" class.finale={session.shows_program} aria-label="Podium">
     <p class="narration" role="status">{@narration}</p>
     if session.shows_program {
+      <p class="comparison">{@comparison}</p>
       <Program/>
     } else {
       if session.outlook is some(forecast) {
@@ -29,6 +30,14 @@ live narration: Text = match show.scene {
   :scoring(row) => words.row_verdict(concerts.current.choir, row)
   :chord => "All together now!"
   :still => prompt()
+}
+
+live comparison: Text = if show.scene == :still
+    and concerts.own_notes is some(own)
+    and concerts.rival_notes is some(rival) {
+  words.comparison(own, rival)
+} else {
+  ""
 }
 
 fn prompt() -> Text {

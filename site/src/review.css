@@ -7,23 +7,4 @@ dd { margin: 0; font: 700 2rem / 1.1 var(--font-heading) }
 
 .onward { display: grid; grid-template-columns: 1fr 1fr; gap: 8px }
 .onward button { min-height: 44px; padding-inline: 6px; font-weight: 700 }
-
-.yawns {
-  margin: 0;
-  padding: 0;
-  color: var(--muted-foreground);
-  font-size: 0.88rem;
-  list-style: none;
-  counter-reset: yawn;
-}
-
-li { display: flex; gap: 10px; margin: 0; padding: 1px 16px }
-
-li::before {
-  flex: none;
-  counter-increment: yawn;
-  content: "Yawn " counter(yawn);
-  color: var(--drowsy);
-}
-
-li b { margin-left: auto; color: var(--foreground) }
+.to-notes { grid-column: 1 / -1 }

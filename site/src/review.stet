@@ -1,11 +1,8 @@
-// What's said once the concert is over: how it compares, and how each yawn went.
+// What's said once the concert is over: how the score compares, and what to do next.
 import icons { Icon }
 import widgets/toasts
-import ./cast
 import ./concerts
 import ./game { Game }
-import ./scoring
-import ./words
 
 pub view Review() {
   <dl class="figures">
@@ -19,16 +16,15 @@ pub view Review() {
   <div class="onward">
     <button class="primary" on.click={concerts.open_new_choir()}>"Conduct another"</button>
     <button on.click={copy_challenge()}><Icon name={icons.link}/>"Challenge a friend"</button>
+    <button class="to-notes" on.click={go_to_notes()}>
+      <Icon name={icons.arrow_down}/>"Go over both concerts"
+    </button>
   </div>
-  <ol class="yawns" aria-label="Yawn by yawn">
-    for i, chain in concerts.current.chains key i {
-      <li>
-        <span>{chain.links.map(link => "{cast.name(link.seat)}").join(", ")}</span>
-        " "
-        <b>{words.signed(F64(scoring.change_from(chain)))}</b>
-      </li>
-    }
-  </ol>
+}
+
+fn go_to_notes() {
+  Window.focus("notebook")
+  Window.scroll_to("notebook")
 }
 
 action copy_challenge() {

@@ -15,15 +15,13 @@ test "the understudy's score, which hints at the rolls, isn't given away before 
   expect tab.screen().contains("understudy")
 }
 
-test "the review compares the score, lists the yawns, and offers the choir to a friend" {
+test "the review compares the score, and offers the choir to a friend" {
   tab = open_choir_one()
   expect tab.count(css(".figures")) == 0
   play_six_yawns(tab)
   wait(30s)
   expect tab.texts(css(".figures dd")) == ["29", "23", "59"]
   expect narration(tab) == "The audience has nodded off. The understudy won by 36."
-  expect tab.texts(css(".yawns li"))
-    == ["Alba +2", "Sofia −3", "Suki, Asha ±0", "Titus, Toby, Bo ±0", "Boris −8", "Sasha +3"]
 
   tab.click("Challenge a friend")
   copied = tab.copied() else ""

@@ -1,4 +1,4 @@
-.scoreboard { display: flex; justify-content: space-between; gap: 12px; margin: 0 }
+.scoreboard { display: flex; justify-content: space-between; gap: 4px; margin: 0 }
 
 dt {
   margin-bottom: 4px;

@@ -18,6 +18,9 @@ pub live can_move = show.scene == :still and not concerts.current.is_over()
 // The last yawn has to play out before the program is shown.
 pub live shows_program = concerts.current.is_over() and show.scene != :yawning
 
+// The review would give away the total while the rows are being scored.
+pub live shows_review = @shows_program and show.scene is :still | :replaying
+
 // The singer whom the podium is talking about. The buttons are off the stage, so by the time the
 // pointer reaches them, this is the chosen singer again.
 pub live considered: Seat? = if @can_move { pointed_or_chosen() } else { none }

@@ -1,8 +1,10 @@
 // Sentences and figures that the page shows.
 import ./cast
 import ./chain { Chain }
+import ./choices { Choice }
 import ./choir { Choir, Row }
 import ./forecast { Points }
+import ./notes { Line, Notes }
 import ./scoring
 
 // Writes a change with its sign, as in "+3", "−2.5" or "±0".
@@ -55,6 +57,42 @@ pub fn verdict(lead: Int) -> Text {
   if lead == 0 { return "Perfectly in tune: you tied with the understudy." }
   if lead > -20 { return "Polite applause. The understudy won by {-lead}." }
   "The audience has nodded off. The understudy won by {-lead}."
+}
+
+pub fn comparison(own: Notes, rival: Notes) -> Text {
+  saved = rival.passed_up() - own.passed_up()
+  choices = if saved == 0.0 {
+    "You were level on points passed up."
+  } else {
+    "{leader(saved)} passed up {saved.abs()} fewer points."
+  }
+
+  luck = own.luck() - rival.luck()
+  if luck == 0.0 { return "{choices} You were level on luck." }
+  "{choices} {leader(luck)} {if luck > 0.0 { "were" } else { "was" }} luckier by {luck.abs()}."
+}
+
+fn leader(lead: Points) -> Str {
+  if lead > 0.0 { "You" } else { "The understudy" }
+}
+
+pub fn choice(made: Choice) -> Str {
+  if made is :yawn(seat) { cast.name(seat) } else { "Final chord" }
+}
+
+// Who caught a line's yawn, and who had just been given a peppermint.
+pub fn details(line: Line) -> Text {
+  var parts = List<Text>()
+  if line.chain is some(chain) and chain.links.size > 1 {
+    parts.push("{cast.names_of(chain.links[1..].map(link => link.seat))} caught it.")
+  }
+
+  if not line.new_mints.is_empty() {
+    noun = if line.new_mints.size == 1 { "Peppermint" } else { "Peppermints" }
+    parts.push("{noun} for {cast.names_of(line.new_mints)}.")
+  }
+
+  parts.join(" ")
 }
 
 expect verdict(1) == "Bravo! You beat the understudy by 1."

@@ -1,0 +1,55 @@
+.notebook {
+  grid-column: 1 / -1;
+  display: grid;
+  grid-template-columns: repeat(auto-fit, minmax(min(100%, 550px), 1fr));
+  align-items: start;
+  gap: 14px;
+  scroll-margin: 10px;
+  outline: none;
+}
+
+.notes {
+  display: grid;
+  grid-template-columns: minmax(0, 1fr);
+  gap: 8px;
+  padding: 12px 16px;
+  border: 1px solid var(--panel-edge);
+  border-radius: 14px;
+  background: var(--panel);
+}
+
+h2 { margin: 0; font: 1.3rem var(--font-heading) }
+.player h2 { color: var(--gold) }
+small { display: block; color: var(--muted-foreground); font-size: 0.8rem; font-weight: 400 }
+
+.totals { display: flex; flex-wrap: wrap; justify-content: space-between; gap: 6px; margin: 0 }
+dt { color: var(--muted-foreground); font-size: 0.75rem }
+dd { margin: 0; font-size: 1.1rem; font-weight: 700; font-variant-numeric: tabular-nums }
+
+.notes :global(tr) { --row-background: var(--panel) }
+.notes :global(th) { background: var(--panel) }
+
+/* On a phone each line is a card, and its five figures go side by side to keep it short. */
+@media (width < 48rem) {
+  .notes { padding-inline: 10px }
+
+  .notes :global(tbody tr) {
+    display: grid;
+    grid-template-columns: 5fr 4.4fr 4fr 8fr 5.6fr;
+    gap: 0 2px;
+    padding-block: 8px;
+  }
+
+  .notes :global(tr::before), .notes :global(tr::after) { content: none }
+  .notes :global(td) { display: block; padding: 0; white-space: normal }
+  .notes :global(td:first-child) { grid-column: 1 / -1 }
+
+  .notes :global(td.numeric::before) {
+    float: none;
+    display: block;
+    width: auto;
+    margin: 0;
+    font-size: 0.7rem;
+    white-space: nowrap;
+  }
+}

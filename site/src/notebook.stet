@@ -1,0 +1,61 @@
+// The notes on both concerts, as two tables.
+import fields
+import extra/data_table
+import ./concerts { Conductor }
+import ./notes { Notes }
+import ./words
+
+// The cells are drawn from the line with this place in the notes.
+data Row { at: Int }
+Row is fields.Fields
+
+pub view Notebook() {
+  <div id="notebook" class="notebook" tabindex="-1">
+    for conductor in Conductor.all {
+      if concerts.notes_of(conductor) is some(found) {
+        <Sheet conductor={conductor} notes={found}/>
+      }
+    }
+  </div>
+}
+
+view Sheet(conductor: Conductor, notes: Notes) {
+  live columns = [
+    data_table.column("choice", "Choice", cell_class: "wrap", has_data: false),
+    data_table.column("forecast", "Forecast", numeric: true, has_data: false),
+    data_table.column("change", "Change", numeric: true, has_data: false),
+    data_table.column("luck", "Luck", numeric: true, has_data: false),
+    data_table.column("best", "Best choice", numeric: true, has_data: false),
+    data_table.column("passed_up", "Passed up", numeric: true, has_data: false),
+  ]
+  live rows = List.filled_by(notes.lines.size, at => Row { at })
+  live table = data_table.table(@rows, row => "{row.at}", @columns)
+  live title = if conductor == :player { "Your concert" } else { "The understudy’s concert" }
+
+  <section class="notes {conductor.name}">
+    <h2>{@title}</h2>
+    <data_table.Table table={@table} label={@title}>
+      view cell(row, field) {
+        line = notes.lines.get(row.at) else return
+        match field {
+          "choice" => {
+            "{row.at + 1}. {words.choice(line.choice())} "
+            <small>{words.details(line)}</small>
+          }
+          "forecast" => "{words.signed_points(line.judgment.forecast)}"
+          "change" => if line.change() is some(change) { {words.signed(F64(change))} } else { "—" }
+          "luck" => if line.luck() is some(luck) { {words.signed_points(luck)} } else { "—" }
+          "best" => "{words.choice(line.judgment.best)} {words.signed_points(line.judgment.best_forecast)}"
+          else => "{line.judgment.passed_up()}"
+        }
+      }
+    </data_table.Table>
+    <dl class="totals">
+      <div><dt>"As dealt"</dt><dd>{notes.dealt}</dd></div>
+      <div><dt>"Forecast"</dt><dd>{words.signed_points(notes.forecast())}</dd></div>
+      <div><dt>"Luck"</dt><dd>{words.signed_points(notes.luck())}</dd></div>
+      <div><dt>"Final score"</dt><dd>{notes.score}</dd></div>
+      <div><dt>"Passed up"</dt><dd>"{notes.passed_up()}"</dd></div>
+    </dl>
+  </section>
+}
