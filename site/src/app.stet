@@ -113,6 +113,11 @@ view Wings() {
         "Sing the final chord now"
       </button>
     } else if session.shows_review {
+      if session.is_looking_back and not concerts.current.chains.is_empty() {
+        <button on.click={session.replay()}>
+          <Icon name={icons.play}/>"Replay your longest chain"
+        </button>
+      }
       <Review/>
     }
   </div>

@@ -21,7 +21,10 @@ live saved = storage.slot(
   on.outside_change: show.clear_unless_about(@current),
 )
 
-pub type Conductor = player | understudy
+pub table Conductor | concert_title: Str {
+  player            | "Your concert"
+  understudy        | "The understudy’s concert"
+}
 
 pub var tonight = choir_for(local_date())
 

@@ -42,6 +42,10 @@ pub view Help(on.close) {
         <b>"Points passed up "</b>
         "are the best choice’s forecast, less that of the choice made. The best choice is the singer with the highest forecast, or the final chord, whose forecast is 0. It looks just one yawn ahead, and takes the peppermints as they were."
       </li>
+      <li>
+        <b>"Press a line "</b>
+        "to look back at the choir as it stood then. That changes nothing."
+      </li>
     </ul>
     <h3>"Keys"</h3>
     <p>"Tab to the choir, and move about it with the arrows."</p>

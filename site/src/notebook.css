@@ -18,6 +18,9 @@
   background: var(--panel);
 }
 
+hgroup { display: flex; flex-flow: row wrap; align-items: baseline; justify-content: space-between; gap: 0 12px }
+hgroup p { margin: 0; color: var(--muted-foreground); font-size: 0.85rem }
+.row-link { color: var(--drowsy); font-weight: 700 }
 h2 { margin: 0; font: 1.3rem var(--font-heading) }
 .player h2 { color: var(--gold) }
 small { display: block; color: var(--muted-foreground); font-size: 0.8rem; font-weight: 400 }
@@ -27,6 +30,7 @@ dt { color: var(--muted-foreground); font-size: 0.75rem }
 dd { margin: 0; font-size: 1.1rem; font-weight: 700; font-variant-numeric: tabular-nums }
 
 .notes :global(tr) { --row-background: var(--panel) }
+.notes :global(tr:has(.row-link:hover, [aria-current="true"])) { --row-background: var(--secondary) }
 .notes :global(th) { background: var(--panel) }
 
 /* On a phone each line is a card, and its five figures go side by side to keep it short. */

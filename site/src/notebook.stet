@@ -2,7 +2,9 @@
 import fields
 import extra/data_table
 import ./concerts { Conductor }
+import ./look_back
 import ./notes { Notes }
+import ./session { Bookmark }
 import ./words
 
 // The cells are drawn from the line with this place in the notes.
@@ -30,22 +32,29 @@ view Sheet(conductor: Conductor, notes: Notes) {
   ]
   live rows = List.filled_by(notes.lines.size, at => Row { at })
   live table = data_table.table(@rows, row => "{row.at}", @columns)
-  live title = if conductor == :player { "Your concert" } else { "The understudy’s concert" }
 
   <section class="notes {conductor.name}">
-    <h2>{@title}</h2>
-    <data_table.Table table={@table} label={@title}>
+    <hgroup><h2>{conductor.concert_title}</h2><p>"Press a line to look back."</p></hgroup>
+    <data_table.Table table={@table} label={conductor.concert_title}>
       view cell(row, field) {
         line = notes.lines.get(row.at) else return
         match field {
           "choice" => {
-            "{row.at + 1}. {words.choice(line.choice())} "
+            place = Bookmark { conductor, at: row.at }
+            <button
+              class="row-link link"
+              aria-current={session.bookmark == place}
+              on.click={look_back.open(place)}
+            >
+              "{row.at + 1}. {words.choice(line.choice())}"
+            </button>
+            " "
             <small>{words.details(line)}</small>
           }
           "forecast" => "{words.signed_points(line.judgment.forecast)}"
           "change" => if line.change() is some(change) { {words.signed(F64(change))} } else { "—" }
           "luck" => if line.luck() is some(luck) { {words.signed_points(luck)} } else { "—" }
-          "best" => "{words.choice(line.judgment.best)} {words.signed_points(line.judgment.best_forecast)}"
+          "best" => "{words.rated(line.judgment.best, line.judgment.best_forecast)}"
           else => "{line.judgment.passed_up()}"
         }
       }

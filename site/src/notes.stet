@@ -35,6 +35,8 @@ fn choice_behind(chain: Chain?) -> Choice {
 
 pub fn Line.choice(self) -> Choice { choice_behind(@chain) }
 
+pub fn Line.yawner(self) -> Seat? { @chain?.links[0].seat }
+
 pub fn Line.change(self) -> Int? { scoring.change_from(try @chain) }
 
 pub fn Line.luck(self) -> Points? { Points.units(10 * try @change()) - @judgment.forecast }

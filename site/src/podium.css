@@ -8,6 +8,7 @@
   border: 1px solid var(--panel-edge);
   border-radius: 14px;
   background: var(--panel);
+  outline: none;
 }
 
 .narration { margin: 0; font: 1.2rem / 1.3 var(--font-heading) }

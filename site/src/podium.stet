@@ -2,6 +2,7 @@
 import ./cast
 import ./choir { Seat }
 import ./concerts
+import ./look_back { LookBack }
 import ./outlook { Outlook }
 import ./program { Program }
 import ./session
@@ -9,9 +10,20 @@ import ./show
 import ./words
 
 pub view Podium() {
-  <section class="podium" class.finale={session.shows_program} aria-label="Podium">
+  <section
+    id="podium"
+    class="podium"
+    class.finale={session.shows_program and not session.is_looking_back}
+    aria-label="Podium"
+    tabindex="-1"
+  >
+    if session.bookmark is some(place) and session.line is some(line) {
+      <LookBack place={place} line={line}/>
+    }
     <p class="narration" role="status">{@narration}</p>
-    if session.shows_program {
+    if session.is_looking_back {
+      if session.outlook is some(forecast) { <Outlook forecast={forecast}/> }
+    } else if session.shows_program {
       <p class="comparison">{@comparison}</p>
       <Program/>
     } else {
@@ -29,7 +41,7 @@ live narration: Text = match show.scene {
   :yawning | :replaying => show.playback?.narration() else ""
   :scoring(row) => words.row_verdict(concerts.current.choir, row)
   :chord => "All together now!"
-  :still => prompt()
+  :still => if session.is_looking_back { recollection() } else { prompt() }
 }
 
 live comparison: Text = if show.scene == :still
@@ -47,6 +59,16 @@ fn prompt() -> Text {
     words.summary(trail.chain)
   } else {
     "Choose a singer to reroll."
+  }
+}
+
+fn recollection() -> Text {
+  seat = session.considered else return "The concert ended here."
+  name = cast.name(seat)
+  if session.outlook is none {
+    "{name} had a peppermint, and couldn’t yawn."
+  } else {
+    "If {name} yawns…"
   }
 }
 

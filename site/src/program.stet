@@ -4,6 +4,7 @@ import ./cast
 import ./choir { Row, row_count }
 import ./concerts
 import ./scoring { hand_in, harmony_of }
+import ./session
 import ./show
 import ./words
 
@@ -36,7 +37,7 @@ view Encore() {
   if concerts.current.longest_yawn() is some(longest) {
     <div class="longest">
       <p>{words.longest_chain(longest, concerts.current.chains[longest])}</p>
-      <button class="small" on.click={show.start(:replay, concerts.current)}>
+      <button class="small" on.click={session.replay()}>
         <Icon name={icons.play}/>"Replay"
       </button>
     </div>

@@ -6,13 +6,17 @@ import ./scoring
 import ./session
 
 pub view Scoreboard() {
-  live yawns_left = concerts.current.yawns_left()
-  live mints_left = concerts.current.mints_left()
+  live yawns_left = session.yawns_left
+  live mints_left = session.mints_left
 
   // A replay turns back the dice, but not the score.
-  live scored = if session.shows_program { concerts.current.choir } else { session.on_stage }
+  live scored = if session.shows_program and not session.is_looking_back {
+    concerts.current.choir
+  } else {
+    session.on_stage
+  }
 
-  <dl class="scoreboard">
+  <dl id="scoreboard" class="scoreboard">
     <div>
       <dt>"Score"</dt>
       <dd class="score">{scoring.total(@scored.faces)}</dd>

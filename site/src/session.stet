@@ -1,19 +1,43 @@
 // What the player is doing, and what the stage is showing.
 import widgets/dialog
 import ./choir { Seat }
-import ./concerts
+import ./concerts { Conductor }
 import ./forecast { Forecast }
-import ./game { Move }
+import ./game { Move, mint_count, yawn_count }
+import ./notes { Line }
 import ./playback { Playback }
 import ./shading
 import ./show { Cue }
 import ./sound
 
+// A line of either concert's notes, counting from 0.
+pub data Bookmark { conductor: Conductor, at: Int }
+
 pub var chosen: Seat? = none
 var hovered: Seat? = none
+pub var bookmark: Bookmark? = none
 
-pub live on_stage = show.playback?.choir() else concerts.current.choir
+// The line that's being looked back at. There are no notes while a move can still be made.
+pub live line: Line? = if @bookmark is some(place) { line_at(place) } else { none }
+pub live is_looking_back = @line is not none
+
+// The choir that a forecast is about.
+live at_rest = @line?.choir else concerts.current.choir
+
+pub live on_stage = show.playback?.choir() else @at_rest
 pub live can_move = show.scene == :still and not concerts.current.is_over()
+pub live can_choose = @can_move or (show.scene == :still and @is_looking_back)
+
+pub live mints_left = mint_count - @at_rest.has_mint.count(it => it)
+
+pub live yawns_left = if @bookmark is some(place) {
+  yawn_count - place.at
+} else {
+  concerts.current.yawns_left()
+}
+
+// A look back starts from the singer who yawned then.
+pub live spotlit: Seat? = if @chosen is none { @line?.yawner() } else { @chosen }
 
 // The last yawn has to play out before the program is shown.
 pub live shows_program = concerts.current.is_over() and show.scene != :yawning
@@ -23,8 +47,8 @@ pub live shows_review = @shows_program and show.scene is :still | :replaying
 
 // The singer whom the podium is talking about. The buttons are off the stage, so by the time the
 // pointer reaches them, this is the chosen singer again.
-pub live considered: Seat? = if @can_move { pointed_or_chosen() } else { none }
-pub live outlook: Forecast? = shading.forecast_for(concerts.current, @considered)
+pub live considered: Seat? = if @can_choose { pointed_or_chosen() } else { none }
+pub live outlook: Forecast? = shading.forecast_for(@at_rest, @considered)
 
 // The trail of the last yawn makes way for the shading of the next.
 pub live trail: Playback? = if @considered is none { show.playback } else { none }
@@ -32,17 +56,21 @@ pub live trail: Playback? = if @considered is none { show.playback } else { none
 // A protected singer has no forecast, so pointing at one leaves the chosen singer's in view. That
 // shows at once what a right-click's peppermint has done for it.
 fn pointed_or_chosen() -> Seat? {
-  pointed = @hovered else return @chosen
-  if concerts.current.choir.has_mint[pointed] { @chosen else pointed } else { pointed }
+  pointed = @hovered else return @spotlit
+  if @at_rest.has_mint[pointed] { @spotlit else pointed } else { pointed }
 }
 
 pub fn hover(seat: Seat?) {
-  @hovered = if @can_move { seat } else { none }
+  @hovered = if @can_choose { seat } else { none }
 }
 
 task clear_stage_for_new_choir {
   restart on concerts.number
 
+  clear_stage()
+}
+
+fn clear_stage() {
   let_go()
   show.clear()
 }
@@ -53,7 +81,7 @@ pub fn press(seat: Seat) {
 }
 
 pub fn choose(seat: Seat) {
-  if not @can_move { return }
+  if not @can_choose { return }
   @chosen = seat
   @hovered = none
   show.clear()
@@ -99,7 +127,29 @@ pub action finish_early() {
   }
 }
 
+pub fn replay() { start_show(:replay) }
+
 fn start_show(cue: Cue) {
-  let_go()
+  stop_looking_back()
   show.start(cue, concerts.current)
+}
+
+pub fn line_at(place: Bookmark) -> Line? { concerts.notes_of(place.conductor)?.lines.get(place.at) }
+
+// Does nothing if there's no such line.
+pub fn look_back(place: Bookmark) {
+  if line_at(place) is none { return }
+  clear_stage()
+  @bookmark = place
+}
+
+pub fn stop_looking_back() {
+  clear_stage()
+  @bookmark = none
+}
+
+task end_look_back_with_its_concert {
+  restart on concerts.current
+
+  if @bookmark is not none { stop_looking_back() }
 }

@@ -1,20 +1,20 @@
 // What the page may tell a player about a yawn that they're considering.
-import ./choir { Seat }
+import ./choir { Choir, Seat }
 import ./forecast { Forecast, estimate }
 import ./game { Game }
 
 // It's none if nobody is being considered, or if that singer is protected.
-pub fn forecast_for(concert: Game, considered: Seat?) -> Forecast? {
+pub fn forecast_for(choir: Choir, considered: Seat?) -> Forecast? {
   claim never uses game.real_rolls
-  claim (result is not none) == (considered is some(seat) and not concert.choir.has_mint[seat])
+  claim (result is not none) == (considered is some(seat) and not choir.has_mint[seat])
 
   // It's the trials' answer for the choir as it stands, with every peppermint, old or new.
-  claim if considered is some(seat) and not concert.choir.has_mint[seat] {
-    result == estimate(concert.choir, seat, sets: 100)
+  claim if considered is some(seat) and not choir.has_mint[seat] {
+    result == estimate(choir, seat, sets: 100)
   }
 
   seat = try considered
-  if concert.choir.has_mint[seat] { none } else { estimate(concert.choir, seat) }
+  if choir.has_mint[seat] { none } else { estimate(choir, seat) }
 }
 
 // The chance, as a percentage, that the singer at `seat` catches the yawn from another.
@@ -28,10 +28,10 @@ pub fn risk_to(outlook: Forecast?, seat: Seat) -> Int {
 // Two concerts that look alike have the same forecast, whatever rolls each has in store.
 pub proof fn gives_nothing_away(one: Game, other: Game, considered: Seat?) {
   require one.choir == other.choir
-  claim forecast_for(one, considered) == forecast_for(other, considered)
+  claim forecast_for(one.choir, considered) == forecast_for(other.choir, considered)
 }
 
 pub proof fn never_shades_a_protected_die(concert: Game, considered: Seat?, seat: Seat) {
   require concert.choir.has_mint[seat]
-  claim risk_to(forecast_for(concert, considered), seat) == 0
+  claim risk_to(forecast_for(concert.choir, considered), seat) == 0
 }

@@ -16,6 +16,8 @@
 
 .chord { box-shadow: inset 0 0 140px #ffd36e90, 0 0 0 2px var(--gold), 0 0 70px #ffd36e50 }
 
+.past { box-shadow: inset 0 0 60px #0b0718, 0 0 0 2px var(--drowsy), 0 20px 60px #0008 }
+
 .risers {
   position: relative;
   display: grid;
@@ -95,6 +97,22 @@
   color: #c9eeff;
   box-shadow: 0 0 0 1px var(--drowsy);
 }
+
+.best {
+  position: absolute;
+  z-index: 1;
+  top: 100%;
+  left: 50%;
+  padding: 0 0.5em;
+  translate: -50% -25%;
+  border-radius: 1em;
+  background: var(--mint);
+  color: #120c26;
+  font: 700 max(10px, 2.2cqw) / 1.3 var(--font-sans);
+  white-space: nowrap;
+}
+
+.place:has(.best) { background: #8ff0d024; box-shadow: inset 0 0 0 2px var(--mint) }
 
 .plaque {
   grid-column: 1 / -1;

@@ -25,13 +25,21 @@ pub view Stage() {
     if show.scene is :yawning | :scoring(0) | :replaying { Window.scroll_into_view("stage") }
   }
 
-  <div id="stage" class="stage" class.open={session.can_move} class.chord={show.scene == :chord}>
+  <div
+    id="stage"
+    class="stage"
+    class.open={session.can_choose}
+    class.past={session.is_looking_back}
+    class.chord={show.scene == :chord}
+  >
     <div class="risers">
       for row in 0..row_count { <Riser row={Row(row)}/> }
       <Trail hops={session.trail?.hops() else []}/>
     </div>
     if show.scene == :replaying and concerts.current.longest_yawn() is some(longest) {
       <p class="banner">"Replay of yawn {longest + 1}"</p>
+    } else if session.is_looking_back {
+      <p class="banner">"Looking back"</p>
     }
   </div>
 }
@@ -61,6 +69,8 @@ view Place(seat: Seat) {
   live is_scoring = is_singing(hand_in(session.on_stage.faces, row_of(seat)), column_of(seat))
   live mint_note = if session.on_stage.has_mint[seat] { ", with a peppermint" } else { "" }
   live risk = risk_to(seat)
+  live is_best = session.line?.judgment.best == :yawn(seat)
+  live best_note = if @is_best { ", the best choice" } else { "" }
 
   // A resting pointer also enters a singer when a dialog closes or the page scrolls. That mustn't
   // take the keys from the chosen singer, so it counts as pointing only once it has moved.
@@ -70,10 +80,10 @@ view Place(seat: Seat) {
     id="seat-{seat}"
     class="place plain"
     class.offstage={is_left_out_of_replay(seat)}
-    aria-label="{cast.name(seat)}, showing {@face}{@mint_note}"
+    aria-label="{cast.name(seat)}, showing {@face}{@mint_note}{@best_note}"
     aria-describedby={if @risk >= labeled_risk { "risk-{seat}" } else { none }}
-    aria-pressed={session.chosen == seat}
-    aria-disabled={not session.can_move}
+    aria-pressed={session.spotlit == seat}
+    aria-disabled={not session.can_choose}
     tabindex={if @tab_stop == seat { 0 } else { -1 }}
     on.focus={@tab_stop = seat}
     on.keydown={handle_key(event, seat)}
@@ -90,6 +100,7 @@ view Place(seat: Seat) {
     <Singer seat={seat} face={@face} mood={mood(seat, @is_scoring)} is_scoring={@is_scoring}/>
     if session.trail?.turn_of(seat) is some(turn) { <span class="turn">{turn}</span> }
     if @risk >= labeled_risk { <span id="risk-{seat}" class="risk">"{@risk}%"</span> }
+    if @is_best { <span class="best">"★ Best"</span> }
   </button>
 }
 

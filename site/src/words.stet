@@ -80,6 +80,8 @@ pub fn choice(made: Choice) -> Str {
   if made is :yawn(seat) { cast.name(seat) } else { "Final chord" }
 }
 
+pub fn rated(made: Choice, forecast: Points) -> Text { "{choice(made)} {signed_points(forecast)}" }
+
 // Who caught a line's yawn, and who had just been given a peppermint.
 pub fn details(line: Line) -> Text {
   var parts = List<Text>()
