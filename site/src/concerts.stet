@@ -21,9 +21,9 @@ live saved = storage.slot(
   on.outside_change: show.clear_unless_about(@current),
 )
 
-pub table Conductor | concert_title: Str {
-  player            | "Your concert"
-  understudy        | "The understudy’s concert"
+pub table Conductor | subject: Str     | concert_title: Str {
+  player            | "You"            | "Your concert"
+  understudy        | "The understudy" | "The understudy’s concert"
 }
 
 pub var tonight = choir_for(local_date())

@@ -42,6 +42,9 @@ pub view LookBack(place: Bookmark, line: Line) {
       icon={icons.chevron_right}
       to={Bookmark { ..place, at: place.at + 1 }}
     />
+    <button class="primary" disabled={line.chain is none} on.click={session.play_recalled_chain()}>
+      "Play the chain"
+    </button>
     <button on.click={close()}>"Your final chord"</button>
   </div>
   <p class="choices">

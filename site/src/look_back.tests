@@ -145,6 +145,7 @@ test "an early final chord can be looked back at, and can itself be the best cho
   expect count_in_seats(tab, ".peppermint") == "00000 01001 00000 00000"
   expect has_left(tab, "5 yawns") and has_left(tab, "1 peppermint") and average(tab) == ""
   expect count_in_seats(tab, ".best") == "00000 00100 00000 00000"
+  expect tab.is_disabled("Play the chain")
   tab.click("Line before")
   expect count_in_seats(tab, ".peppermint") == "00000 01000 00000 00000"
   expect has_left(tab, "6 yawns") and has_left(tab, "2 peppermints")
@@ -197,7 +198,57 @@ test "a look back works from the keyboard" {
   expect tab.is_focused("Line after") and dice(tab) == before_boris
   for key in ["shift+tab", "shift+tab", "down"] { tab.press(key) }
   expect narration(tab) == "If Ada yawns…" and average(tab) == "+5.7"
+  tab.press_in("Play the chain", "enter")
+  wait(2s)
+  expect score(tab) == "20"
   tab.press_in("Your final chord", "enter")
   expect_final_chord(tab)
   expect tab.is_focused(css(".podium"))
+}
+
+test "a line's chain can be played, and pointing at a singer then brings back the dice before it" {
+  tab = open_saved_concert()
+  tab.click(line("player", 5))
+  tab.click("Play the chain")
+  expect narration(tab) == "Boris yawns…" and dice(tab) == before_boris and risks(tab).is_empty()
+  wait(30s)
+  expect dice(tab) == "54461 11534 66364 61351" and score(tab) == "20" and has_left(tab, "1 yawn")
+  expect narration(tab) == "Boris rolled a 5, and nobody caught it. You lost 8 points."
+  expect heading(tab) == "Your concert, line 5 of 6" and average(tab) == ""
+  if each(false, true) { tab.hover(seat(5)) } else { tab.press_in(seat(5), "enter") }
+  expect dice(tab) == before_boris and score(tab) == "28" and has_left(tab, "2 yawns")
+  expect average(tab) == "+5.7"
+}
+
+test "the understudy's chain is played one die at a time, whatever is pressed on the stage" {
+  (tab, other) = (open_saved_concert(), open_choir(2))
+  tab.click(line("understudy", 1))
+  tab.click("Play the chain")
+  start_yawn(tab, 9)
+  other.right_click(seat(0))
+  wait(1s)
+  expect narration(tab) == "Amara rolls a 1. Ada catches it!"
+  wait(1300ms)
+  expect narration(tab) == "Ada rolls a 5. Sasha catches it!"
+  wait(2s)
+  expect dice(tab) == "24435 51364 66654 61311" and tab.count(css(".hop")) == 2
+  expect narration(tab).ends_with("The understudy gained 19 points.")
+}
+
+test "a chain stops as soon as the look back moves on" {
+  set_time_limit(120s)
+  tab = open_saved_concert()
+  tab.click(line("understudy", 1))
+  tab.click("Play the chain")
+  wait(1s)
+  (pressed, expected) = each(
+    ("Line after", "24435 51364 66654 61311"),
+    ("5. Boris", before_boris),
+    ("Your final chord", final_dice),
+  )
+  tab.click(pressed)
+  for _ in 0..4 {
+    expect dice(tab) == expected and tab.count(css(".hop, .yawning")) == 0
+    wait(1s)
+  }
 }

@@ -38,7 +38,7 @@ pub view Podium() {
 }
 
 live narration: Text = match show.scene {
-  :yawning | :replaying => show.playback?.narration() else ""
+  :yawning | :replaying | :recalling => show.playback?.narration() else ""
   :scoring(row) => words.row_verdict(concerts.current.choir, row)
   :chord => "All together now!"
   :still => if session.is_looking_back { recollection() } else { prompt() }
@@ -63,6 +63,10 @@ fn prompt() -> Text {
 }
 
 fn recollection() -> Text {
+  if session.trail is some(trail) and session.bookmark is some(place) {
+    return words.summary(trail.chain, conductor: place.conductor.subject)
+  }
+
   seat = session.considered else return "The concert ended here."
   name = cast.name(seat)
   if session.outlook is none {

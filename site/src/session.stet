@@ -31,19 +31,23 @@ pub live can_choose = @can_move or (show.scene == :still and @is_looking_back)
 pub live mints_left = mint_count - @at_rest.has_mint.count(it => it)
 
 pub live yawns_left = if @bookmark is some(place) {
-  yawn_count - place.at
+  yawn_count - place.at - if show.playback is none { 0 } else { 1 }
 } else {
   concerts.current.yawns_left()
 }
 
-// A look back starts from the singer who yawned then.
-pub live spotlit: Seat? = if @chosen is none { @line?.yawner() } else { @chosen }
+// A look back starts from the singer who yawned then, who makes way for the chain if it's played.
+pub live spotlit: Seat? = if @chosen is none and show.playback is none {
+  @line?.yawner()
+} else {
+  @chosen
+}
 
 // The last yawn has to play out before the program is shown.
 pub live shows_program = concerts.current.is_over() and show.scene != :yawning
 
 // The review would give away the total while the rows are being scored.
-pub live shows_review = @shows_program and show.scene is :still | :replaying
+pub live shows_review = @shows_program and show.scene is :still | :replaying | :recalling
 
 // The singer whom the podium is talking about. The buttons are off the stage, so by the time the
 // pointer reaches them, this is the chosen singer again.
@@ -62,6 +66,9 @@ fn pointed_or_chosen() -> Seat? {
 
 pub fn hover(seat: Seat?) {
   @hovered = if @can_choose { seat } else { none }
+
+  // A forecast is about the dice as they were before a recalled chain, so those have to come back.
+  if @is_looking_back and @hovered is not none { show.clear() }
 }
 
 task clear_stage_for_new_choir {
@@ -141,6 +148,12 @@ pub fn look_back(place: Bookmark) {
   if line_at(place) is none { return }
   clear_stage()
   @bookmark = place
+}
+
+pub fn play_recalled_chain() {
+  chain = @line?.chain else return
+  let_go()
+  show.recall(chain, concerts.current)
 }
 
 pub fn stop_looking_back() {

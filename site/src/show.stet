@@ -1,5 +1,5 @@
-// Plays out what has already been decided: a yawn, the final chord, or a replay. Nothing here can
-// change the game, so a show can be cut short at any moment.
+// Plays out what has already been decided: a yawn, the final chord, a replay, or a chain from the
+// notes. Nothing here can change the game, so a show can be cut short at any moment.
 import ./chain { Chain }
 import ./choir { Faces, Row, row_count }
 import ./game { Game }
@@ -13,7 +13,7 @@ const row_time = 1200ms
 const chord_time = 2400ms
 
 pub type Cue = latest_yawn | finale | replay
-pub type Scene = still | yawning | scoring(Row) | chord | replaying
+pub type Scene = still | yawning | scoring(Row) | chord | replaying | recalling
 
 pub var scene = Scene.still
 
@@ -26,8 +26,20 @@ var subject: Game? = none
 pub action start(cue: Cue, concert: Game) {
   restart if running
 
+  recall.stop()
   @subject = concert
   await perform(cue, concert)
+}
+
+// Plays one chain from the notes. `concert` is the player's own, even if the chain isn't.
+pub action recall(chain: Chain, concert: Game) {
+  restart if running
+
+  start.stop()
+  @subject = concert
+  @scene = :recalling
+  await play_back(chain, pause_time)
+  @scene = :still
 }
 
 fn perform(cue: Cue, concert: Game) {
@@ -54,6 +66,7 @@ fn perform(cue: Cue, concert: Game) {
 // Stops any show, and clears the stage of its trail.
 pub fn clear() {
   start.stop()
+  recall.stop()
   @scene = :still
   @playback = none
 }

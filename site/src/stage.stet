@@ -22,7 +22,9 @@ pub view Stage() {
   task come_into_view {
     restart on show.scene
 
-    if show.scene is :yawning | :scoring(0) | :replaying { Window.scroll_into_view("stage") }
+    if show.scene is :yawning | :scoring(0) | :replaying | :recalling {
+      Window.scroll_into_view("stage")
+    }
   }
 
   <div

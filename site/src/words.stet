@@ -19,7 +19,7 @@ pub fn signed_points(points: Points) -> Text {
   if points > 0.0 { "+{points}" } else { "−{points.abs()}" }
 }
 
-pub fn summary(chain: Chain) -> Text {
+pub fn summary(chain: Chain, conductor: Str = "You") -> Text {
   first = chain.links[0]
   others = chain.links[1..].map(link => link.seat)
   spread = if others.is_empty() {
@@ -29,12 +29,12 @@ pub fn summary(chain: Chain) -> Text {
   }
 
   change = scoring.change_from(chain)
-  "{cast.name(first.seat)} rolled a {first.rolled}, and {spread}. {outcome(change)}"
+  "{cast.name(first.seat)} rolled a {first.rolled}, and {spread}. {outcome(conductor, change)}"
 }
 
-fn outcome(change: Int) -> Text {
+fn outcome(conductor: Str, change: Int) -> Text {
   if change == 0 { return "The score held." }
-  "You {if change > 0 { "gained" } else { "lost" }} {change.abs().with_noun("point", "points")}."
+  "{conductor} {if change > 0 { "gained" } else { "lost" }} {change.abs().with_noun("point", "points")}."
 }
 
 pub fn longest_chain(yawn: Int, chain: Chain) -> Text {
