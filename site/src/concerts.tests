@@ -168,12 +168,16 @@ test "at any hour, only that day's choir is called tonight's, and no game is int
 // A test's random numbers are the same on every run, and these are the first choirs that it draws.
 const draws: List<Int> = [601809, 546366]
 
+// The notes' tables use up some of those numbers for their ids.
+const draws_after_notes: List<Int> = [935926, 196908]
+
 test "conducting another choir doesn't open one that's finished" {
-  tab = open_choir(draws[0])
+  tab = open_choir(draws_after_notes[0])
   end_early(tab)
   tab.click("Skip")
   tab.click("Conduct another")
   expect narration(tab) == "Choose a singer to reroll."
+  expect tab.address() == "/?choir={draws_after_notes[1]}"
 }
 
 test "a new choir is the first to be drawn that's neither open nor in the diary" {
@@ -182,8 +186,9 @@ test "a new choir is the first to be drawn that's neither open nor in the diary"
   expect diary.play(ChoirNumber(known), each(Move.yawn(7), Move.give_mint(7), Move.finish))
   tab = open_choir(open)
   tab.store(:unsent, "concerts", json.encode(diary))
+  drawn = if tab.count(css(".notes")) > 0 { draws_after_notes } else { draws }
   tab.click("New choir")
-  expected = if draws[0] == open or draws[0] == known { draws[1] } else { draws[0] }
+  expected = if drawn[0] == open or drawn[0] == known { drawn[1] } else { drawn[0] }
   expect tab.address() == "/?choir={expected}"
 }
 
