@@ -32,3 +32,27 @@ main { display: grid; grid-template-columns: minmax(0, 1fr) 406px; align-items: 
   .wings { display: contents }
   .wings > :global(.scoreboard) { order: -1 }
 }
+
+/* On a phone held sideways the stage has the full height, and all else goes beside it. */
+@media (width >= 560px) and (height <= 480px) {
+  .hall {
+    display: grid;
+    grid-template: auto auto 1fr auto / min(max(250px, 100dvh - 24px), 53%) minmax(0, 1fr);
+    gap: 0 12px;
+    max-width: 880px;
+    padding-inline: 8px;
+  }
+
+  main { display: contents }
+  main > :global(.stage) { grid-area: 1 / 1 / 4; align-self: start; margin-top: 16px }
+  main > :global(.notebook) { margin-top: 14px }
+  header, .alert, .wings { grid-column: 2 }
+  .wings { grid-row: 3; display: flex; gap: 6px }
+
+  header { padding: 2px 0 }
+  hgroup { flex-direction: column; gap: 0 }
+  hgroup p { font-size: 0.75rem; line-height: 1.1 }
+  h1 { font-size: clamp(0.9rem, 2.6vw, 1.15rem); line-height: 1.1 }
+  .tools button { width: min(40px, 5.6vw); min-width: 0; padding: 0 }
+  .tool-label { display: none }
+}

@@ -5,7 +5,14 @@
   letter-spacing: 0;
 }
 
-ul { display: grid; gap: 2px; margin: 0; padding: 0; list-style: none }
+ul {
+  display: grid;
+  grid-template-columns: minmax(0, 1fr);
+  gap: 2px;
+  margin: 0;
+  padding: 0;
+  list-style: none;
+}
 
 li {
   display: flex;

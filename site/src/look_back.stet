@@ -19,8 +19,8 @@ fn close() {
 // If they don't all fit, those that come later are the ones to see.
 fn bring_into_view() {
   Window.focus("podium")
-  Window.scroll_into_view("stage")
   Window.scroll_into_view("scoreboard")
+  Window.scroll_into_view("stage")
 }
 
 // The buttons come before all that changes in size, so that they stay under a finger.
@@ -31,7 +31,7 @@ pub view LookBack(place: Bookmark, line: Line) {
   <h2 class="bookmark" aria-live="polite">
     "{place.conductor.concert_title}, line {place.at + 1} of {@line_count}"
   </h2>
-  <div id="steps" class="steps">
+  <div class="steps">
     <Step
       label="Line before"
       icon={icons.chevron_left}
@@ -45,7 +45,7 @@ pub view LookBack(place: Bookmark, line: Line) {
     <button class="primary" disabled={line.chain is none} on.click={session.play_recalled_chain()}>
       "Play the chain"
     </button>
-    <button on.click={close()}>"Your final chord"</button>
+    <button class="return" on.click={close()}>"Back to your final chord"</button>
   </div>
   <p class="choices">
     <span>"Chosen: " <b>{words.rated(line.choice(), @judgment.forecast)}</b></span>

@@ -1,8 +1,8 @@
 import test_tabs { BrowserTab, becomes_true, css, wait }
 import ./page_helpers {
-  choir_shown, count_in_seats, dice, end_early, expect_honest_forecast, has_left, narration,
-  open_choir, open_choir_one, open_saved_concert, play_six_yawns, play_yawns, risks, score, seat,
-  start_yawn,
+  choir_shown, count_in_seats, dice, end_early, expect_honest_forecast, expect_in_view, has_left,
+  narration, open_choir, open_choir_one, open_saved_concert, play_six_yawns, play_yawns, risks,
+  score, seat, start_yawn,
 }
 import ./choir { Seat }
 
@@ -109,7 +109,7 @@ test "a look back ends at your own final chord, whether you return, reload or co
   tab = open_saved_concert()
   tab.click(line("understudy", 5))
   match each(0..3) {
-    0 => tab.click("Your final chord")
+    0 => tab.click("Back to your final chord")
     1 => tab.reload()
     else => {
       tab.click("New choir")
@@ -173,6 +173,9 @@ test "an unfinished concert shows nothing of the look back that it was opened fr
   expect dice(tab) == unfinished and has_left(tab, "1 yawn") and tab.is_disabled("Yawn")
   expect tab.count(css(".notes, .best, .bookmark, .banner")) == 0
   expect not tab.screen().contains("understudy")
+  tab.resize(800, 360)
+  tab.click(seat(17))
+  expect_in_view(tab, [".stage", ".outlook", ".moves"], 360)
 
   // Nor does the look back return once this choir has notes too.
   play_yawns(tab, [5])
@@ -201,7 +204,7 @@ test "a look back works from the keyboard" {
   tab.press_in("Play the chain", "enter")
   wait(2s)
   expect score(tab) == "20"
-  tab.press_in("Your final chord", "enter")
+  tab.press_in("Back to your final chord", "enter")
   expect_final_chord(tab)
   expect tab.is_focused(css(".podium"))
 }
@@ -244,7 +247,7 @@ test "a chain stops as soon as the look back moves on" {
   (pressed, expected) = each(
     ("Line after", "24435 51364 66654 61311"),
     ("5. Boris", before_boris),
-    ("Your final chord", final_dice),
+    ("Back to your final chord", final_dice),
   )
   tab.click(pressed)
   for _ in 0..4 {

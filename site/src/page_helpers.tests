@@ -114,3 +114,13 @@ pub fn play_six_yawns(tab: BrowserTab) {
 
   start_yawn(tab, 0)
 }
+
+pub fn is_on_screen(tab: BrowserTab, selector: Str, height: Int) -> Bool {
+  box = tab.bounding_box(css(selector))
+  box.y >= 0.0 and box.y + box.height <= F64(height)
+}
+
+pub fn expect_in_view(tab: BrowserTab, selectors: [Str], height: Int) {
+  expect selectors.filter(selector => not is_on_screen(tab, selector, height)).is_empty()
+  expect not tab.overflows_horizontally(css("html"))
+}

@@ -25,6 +25,7 @@
 /* On a short phone the buttons stay in reach while the stage is in view. */
 @media (width < 880px) {
   .podium { padding: 12px }
+  .podium:has(:global(.steps)) { gap: 6px; padding-block: 8px }
 
   .moves:has(:enabled) {
     position: sticky;
@@ -33,4 +34,12 @@
     padding: 8px 0;
     background: var(--panel);
   }
+}
+
+@media (width >= 560px) and (height <= 480px) {
+  .podium { gap: 6px; min-height: 204px; padding: 8px 10px }
+  .narration { font-size: 1rem }
+  .hint, .comparison { font-size: 0.85rem }
+  .moves button { line-height: 1.1; white-space: normal }
+  .moves:has(:enabled) { position: static; margin-bottom: 0; padding: 0 }
 }

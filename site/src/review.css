@@ -8,3 +8,7 @@ dd { margin: 0; font: 700 2rem / 1.1 var(--font-heading) }
 .onward { display: grid; grid-template-columns: 1fr 1fr; gap: 8px }
 .onward button { min-height: 44px; padding-inline: 6px; font-weight: 700 }
 .to-notes { grid-column: 1 / -1 }
+
+@media (width >= 560px) and (height <= 480px) {
+  .onward button { white-space: normal }
+}

@@ -1,4 +1,4 @@
-.scoreboard { display: flex; justify-content: space-between; gap: 4px; margin: 0 }
+.scoreboard { display: flex; justify-content: space-between; gap: 4px; margin: 0; scroll-margin: 6px }
 
 dt {
   margin-bottom: 4px;
@@ -20,3 +20,11 @@ dd { margin: 0 }
 .yawn-token circle { fill: var(--drowsy) }
 .yawn-token path { fill: none; stroke: #120c26; stroke-width: 2; stroke-linecap: round }
 .yawn-token ellipse { fill: #120c26 }
+
+@media (width >= 560px) and (height <= 480px) {
+  dt { margin: 0; font-size: 0.62rem; line-height: 1.2 }
+  .score { font-size: 1.7rem; line-height: 26px }
+  .tokens { height: 26px }
+  .tokens svg { width: min(22px, 2.7vw) }
+  .tokens .mint-token { width: min(26px, 3.8vw) }
+}

@@ -18,6 +18,11 @@
 
 .past { box-shadow: inset 0 0 60px #0b0718, 0 0 0 2px var(--drowsy), 0 20px 60px #0008 }
 
+/* Where the podium is below the stage, a look back leaves room for it. */
+@media (width < 560px), (width < 880px) and (height > 480px) {
+  .past { width: min(100%, max(300px, 100dvh - 330px)) }
+}
+
 .risers {
   position: relative;
   display: grid;
@@ -101,15 +106,14 @@
 .best {
   position: absolute;
   z-index: 1;
-  top: 100%;
-  left: 50%;
-  padding: 0 0.5em;
-  translate: -50% -25%;
-  border-radius: 1em;
+  top: 0;
+  left: 0;
+  width: 1.3em;
+  border-radius: 50%;
   background: var(--mint);
   color: #120c26;
-  font: 700 max(10px, 2.2cqw) / 1.3 var(--font-sans);
-  white-space: nowrap;
+  font: max(13px, 3.2cqw) / 1.3 var(--font-sans);
+  text-align: center;
 }
 
 .place:has(.best) { background: #8ff0d024; box-shadow: inset 0 0 0 2px var(--mint) }
@@ -147,6 +151,10 @@
 @container (width < 460px) {
   .turn { right: 0; bottom: 56% }
   .risk { z-index: 1; right: -8%; bottom: 56%; padding: 0 0.2em; line-height: 1.3 }
+}
+
+@container (width < 262px) {
+  .harmony small { display: none }
 }
 
 @media (prefers-reduced-motion: no-preference) {

@@ -102,7 +102,7 @@ view Place(seat: Seat) {
     <Singer seat={seat} face={@face} mood={mood(seat, @is_scoring)} is_scoring={@is_scoring}/>
     if session.trail?.turn_of(seat) is some(turn) { <span class="turn">{turn}</span> }
     if @risk >= labeled_risk { <span id="risk-{seat}" class="risk">"{@risk}%"</span> }
-    if @is_best { <span class="best">"★ Best"</span> }
+    if @is_best { <span class="best">"★"</span> }
   </button>
 }
 

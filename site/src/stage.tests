@@ -1,12 +1,10 @@
-import test_tabs { BrowserTab, becomes_true, css, wait }
-import ./page_helpers { end_early, open_choir_one, seat, start_yawn }
+import test_tabs { becomes_true, css, wait }
+import ./page_helpers {
+  end_early, expect_in_view, is_on_screen, open_choir_one, open_saved_concert, score, seat,
+  start_yawn,
+}
 
 with test_tabs
-
-fn is_on_screen(tab: BrowserTab, selector: Str, height: Int) -> Bool {
-  box = tab.bounding_box(css(selector))
-  box.y >= 0.0 and box.y + box.height <= F64(height)
-}
 
 test "on a phone held sideways, the replay can be seen after a concert is ended early" {
   set_time_limit(120s)
@@ -39,4 +37,44 @@ test "in any window, each show brings the whole stage into view" {
   tab.focus("Challenge a friend")
   tab.click("Replay")
   expect is_on_screen(tab, ".stage", height) and is_on_screen(tab, ".banner", height)
+}
+
+test "on a phone held sideways, the forecast and its buttons are beside the stage" {
+  set_time_limit(120s)
+  (width, height) = each((800, 360), (568, 320), (748, 280), (932, 430))
+  tab = open_choir_one()
+  tab.resize(width, height)
+  for number in [0, 18] {
+    tab.tap(seat(number))
+    expect_in_view(tab, [".stage", ".scoreboard", ".outlook", ".moves"], height)
+  }
+
+  stage = tab.bounding_box(css(".stage"))
+  expect tab.bounding_box(css(".podium")).x >= stage.x + stage.width
+}
+
+test "in any window, a look back has the stage and its controls in view, and a finger can work it" {
+  set_time_limit(120s)
+  tab = open_saved_concert()
+  for (width, height) in [(320, 480), (360, 640), (568, 320), (800, 360), (800, 600), (1280, 500)] {
+    tab.resize(width, height)
+    together: List<Str> = [".stage", ".banner", ".scoreboard", ".bookmark", ".steps"]
+
+    // Any part of a line can be pressed.
+    tab.focus("6. Bruno")
+    row = tab.bounding_box(css(".understudy tbody tr:last-child"))
+    tab.finger_down(css(".understudy tbody tr:last-child"), row.width - 20.0, 10.0)
+    tab.finger_up()
+    expect score(tab) == "59"
+    expect_in_view(tab, together, height)
+    if min(width, height) >= 360 { expect_in_view(tab, [".outlook"], height) }
+
+    for control in ["Line before", seat(0), "Play the chain"] {
+      tab.tap(control)
+      expect_in_view(tab, together, height)
+    }
+
+    tab.tap("Back to your final chord")
+    expect score(tab) == "23" and is_on_screen(tab, ".stage", height)
+  }
 }
