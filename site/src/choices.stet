@@ -2,6 +2,7 @@
 // made, so it has no hindsight.
 import ./choir { Choir, Seat, seat_count }
 import ./forecast { Points, estimate }
+import ./game
 
 pub type Choice = yawn(seat: Seat) | final_chord
 
@@ -15,6 +16,8 @@ pub fn is_open(choir: Choir, choice: Choice) -> Bool {
 
 pub fn forecast_of(choir: Choir, choice: Choice) -> Points {
   require is_open(choir, choice)
+  claim if choice is :yawn(seat) { result == estimate(choir, seat, sets: 100).as_shown() }
+  claim if choice == :final_chord { result == 0.0 }
 
   if choice is :yawn(seat) { estimate(choir, seat).as_shown() } else { 0.0 }
 }
@@ -23,10 +26,31 @@ pub fn forecast_of(choir: Choir, choice: Choice) -> Points {
 // one that's tried first.
 pub fn judge(choir: Choir, made: Choice) -> Judgment {
   require is_open(choir, made)
+  claim never uses game.real_rolls
+  claim result.forecast == forecast_of(choir, made)
+  claim is_open(choir, result.best) and result.best_forecast == forecast_of(choir, result.best)
+
+  // No choice has a higher forecast than the best, which wins any tie as `precedence` says.
+  claim every seat: Seat {
+    if not choir.has_mint[seat] { is_no_better(choir, :yawn(seat), result.best, made) }
+  }
+
+  claim is_no_better(choir, :final_chord, result.best, made)
+
+  // A player is never told to do harm, or blamed when nothing was better.
+  claim result.best_forecast >= 0.0 and result.best_forecast >= result.forecast
+  claim (result.best_forecast == result.forecast) == (result.best == made)
 
   forecast = forecast_of(choir, made)
   var best = made, best_forecast = forecast
   for place in 0..=seat_count {
+    invariant is_open(choir, best) and best_forecast == forecast_of(choir, best)
+    invariant best == made or (best_forecast > forecast and precedence(best, made) < place)
+    invariant place <= seat_count or is_no_better(choir, :final_chord, best, made)
+    invariant every seat: Seat {
+      if seat < place and not choir.has_mint[seat] { is_no_better(choir, :yawn(seat), best, made) }
+    }
+
     other: Choice = if place < seat_count { :yawn(Seat(place)) } else { :final_chord }
     if other == made or not is_open(choir, other) { continue }
     worth = forecast_of(choir, other)
@@ -34,4 +58,16 @@ pub fn judge(choir: Choir, made: Choice) -> Judgment {
   }
 
   Judgment { forecast, best, best_forecast }
+}
+
+spec fn is_no_better(choir: Choir, other: Choice, best: Choice, made: Choice) -> Bool {
+  forecast_of(choir, other) < forecast_of(choir, best)
+    or (forecast_of(choir, other) == forecast_of(choir, best)
+      and precedence(best, made) <= precedence(other, made))
+}
+
+// The choice that was made, then the singers from the top left, and then the final chord.
+spec fn precedence(choice: Choice, made: Choice) -> Int {
+  if choice == made { return -1 }
+  if choice is :yawn(seat) { seat } else { 20 }
 }

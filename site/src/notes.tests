@@ -17,7 +17,7 @@ fn understudys(number: ChoirNumber) -> Notes {
 fn figures(line: Line) -> Text {
   judgment = line.judgment
   best = if judgment.best is :yawn(seat) { cast.name(seat) } else { "chord" }
-  outcome = if line.change() is some(change) and line.luck() is some(luck) {
+  outcome = if line.change is some(change) and line.luck is some(luck) {
     "{change} {luck}"
   } else {
     "none"

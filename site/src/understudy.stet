@@ -16,6 +16,7 @@ data Plan { yawner: Seat, protected: Seat?, worth: F64 }
 // would hint at them, so it's none until the player's concert ends.
 pub fn concert_beside(concert: Game) -> Game? {
   claim (result is not none) == concert.is_over()
+  claim if concert.is_over() { result == conduct(concert.number) }
 
   if concert.is_over() { conduct(concert.number) } else { none }
 }
