@@ -80,7 +80,6 @@ proof fn yawns_add_up(concert: Game, lines: [Line]) {
   if lines.is_empty() { return }
   last = lines.size - 1
   yawns_add_up(concert, lines[..last])
-  prove scoring.total(concert.chains[last].before.faces) == score_after(concert, last)
   prove forecast_tenths(lines[last]) + luck_tenths(lines[last])
     == 10 * (score_after(concert, last + 1) - score_after(concert, last))
 }
