@@ -47,15 +47,18 @@ Press a line to **look back** at the page as it stood then. You can see any unpr
 - A row scores the best harmony that it holds, and twenty dice score the sum of their four rows. What each harmony is worth, and that the right dice are scored, is only tested.
 - A forecast depends only on the dice and peppermints that show, so two concerts that look alike get the same one, whatever rolls they have in store. It never gives a protected die any risk, even once the peppermint is eaten.
 - A die's risk is the share of the 600 trials in which it rerolled, to within a percentage point. Each trial follows the rules of a real yawn, and its change in score counts the whole chain.
-- The understudy plays a whole concert of allowed moves, and picks each from the dice and peppermints that show at the time. It gives a score only beside a concert that's over.
+- The understudy plays a whole concert of allowed moves, and picks each from the dice and peppermints that show at the time. It gives that concert only beside one that's over, and it's with the same choir.
 - The chain that's picked for the replay rerolled the most dice, and is the earliest if there's a tie. The show at the end of a concert, even one that ended early, goes from the final chord to playing back that chain, unless it's cut short or nobody has yawned. What cuts it short, and that it steps through every row and every die, is only tested.
 - A frame of a chain has the peppermints of that moment, and each die keeps its old number until it lands.
+- A concert has notes exactly when it's over. They have a line for each yawn, in order, and one for an early final chord, each with the dice and peppermints of that moment.
+- A line's forecast and best choice are worked out from those dice and peppermints and the choice made, and from nothing else. No unprotected singer has a higher forecast than the best choice, nor has the final chord, and ties go as is said above. The best forecast is never below 0, and it equals the line's own just when the choice made is the best.
+- A yawn's luck is its real change less its forecast, and the score as dealt, plus the total forecast and the total luck, is exactly the final score.
 
-**Checked by the compiler:** the forecast and the understudy's choice of move never call the function that makes the real rolls. Only diary.stet and the understudy can play a game, and only diary.stet can build a diary's entries. While the page runs, only the real rolls start a seeded generator, and only a move or the mute button writes to Stet's storage. These limits are in package.stet and at the top of app.stet.
+**Checked by the compiler:** the forecast, the judging of a choice and the understudy's choice of move never call the function that makes the real rolls. Only diary.stet and the understudy can play a game, and only diary.stet can build a diary's entries. While the page runs, only the real rolls start a seeded generator, and only a move or the mute button writes to Stet's storage. These limits are in package.stet and at the top of app.stet.
 
-**Where the proofs stop.** They're about calls that return, and those about the show rely on Stet's experimental model of a page. None says what a view draws, or that concerts.stet and session.stet hand the rules the right concert, move and frame, and start the show. The limits trust game.stet, diary.stet, understudy.stet, `concerts.play` and `sound.toggle`, so code that's added there could still see ahead. So could code that does a library's work by hand. Tests cover that stretch. They play whole concerts on the page beside a `Game`, and compare each frame of every yawn and of the replay. Before each of one concert's six yawns, they also check that every singer's forecast follows from what's on the stage.
+**Where the proofs stop.** They're about calls that return, and those about the show rely on Stet's experimental model of a page. None says what a view draws, or that concerts.stet and session.stet hand the rules the right concert, move, line and frame, and start the show. The limits trust game.stet, diary.stet, understudy.stet, `concerts.play` and `sound.toggle`, so code that's added there could still see ahead. So could code that does a library's work by hand. Tests cover that stretch. They play whole concerts on the page beside a `Game`, and compare each frame of every yawn and of the replay. Before each of one concert's six yawns, they also check that every singer's forecast follows from what's on the stage, and they do the same in one look back.
 
-**Only tested:** all that the page draws and says, and whom each key acts on. Also how close the trials come to the true odds, the forecast's averages, the fairness of the dice, that a choir's number keeps its rolls from one version to the next, which dice are lit, how well the understudy plays, and saving in the browser, for which test/crash.py kills a real one. The tests check the notes' pitches and that every sound plays without an error, but nobody has listened to them.
+**Only tested:** all that the page draws and says, and whom each key acts on. Also how close the trials come to the true odds, the forecast's averages, that the notes round them as the podium does (for every possible average), the subtraction and total for points passed up, which peppermints a line calls new, looking back, the layout on phones, the fairness of the dice, that a choir's number keeps its rolls from one version to the next, which dice are lit, how well the understudy plays, and saving in the browser, for which test/crash.py kills a real one. The tests check the notes' pitches and that every sound plays without an error, but nobody has listened to them.
 
 ## Where the brief was silent
 
@@ -66,7 +69,10 @@ Press a line to **look back** at the page as it stood then. You can see any unpr
 - A chain's length is how many dice it rerolled, counting every branch.
 - Each choir is played once in a browser. Moves are saved as they're made, so neither a reload nor a crash takes back a roll. The latest 200 concerts are kept, and a new choir is never one of those.
 - Y acts on the singer whose forecast is showing. P acts on the one under the pointer, or else the chosen one.
-- A yawn, the final chord and a replay each scroll the stage into view. Another tab stops one only by making a move in the same concert.
+- A yawn, the final chord, a replay and a look back each scroll the stage into view. Another tab stops one only by changing the same concert.
+- The notes appear once the rows have been scored, as the replay begins.
+- A chain that's played in a look back stays on its last frame, with that yawn spent. Pointing at or choosing a singer brings back the dice from before it. Replay ends a look back.
+- An average that's exactly halfway between two tenths may show as either, and the notes use the one that the podium showed.
 
 ## The code
 
@@ -74,9 +80,9 @@ It's all in site/src, where a file's tests and styles are beside it.
 
 | | Files |
 |-|-|
-| The rules, with no vars or views | choir, chain, scoring, game, forecast, shading, understudy, diary |
+| The rules, with no vars or views | choir, chain, scoring, game, forecast, shading, choices, notes, understudy, diary |
 | Plain helpers for the page | playback, words, cast, keys |
-| The state | concerts (what's open and saved), session (the player's choices), show (animation), sound |
-| The views | app, stage, singer, die, trail, scoreboard, podium, outlook, chart, program, review, help, history |
+| The state | concerts (what's open and saved), session (the player's choices, and any look back), show (animation), sound |
+| The views | app, stage, singer, die, trail, scoreboard, podium, outlook, chart, program, review, notebook, look_back, help, history |
 
-The page uses Stet's look, icons, dialog, toasts, shortcuts and list_keys, and extra/data_table for past concerts. The scoring chart and the program are short lists in a fixed order, with no column headings and nothing to sort, so they don't use data_table. There are no tooltips, since the forecast has a panel of its own that works by touch too.
+The page uses Stet's look, icons, dialog, toasts, shortcuts and list_keys, and extra/data_table for past concerts and the notes. The two concerts' notes are there to be compared, so they show together, and not in tabs. The scoring chart and the program are short lists in a fixed order, with no column headings and nothing to sort, so they don't use data_table. There are no tooltips, since the forecast has a panel of its own that works by touch too.
