@@ -21,7 +21,16 @@ Once your concert is over, there are notes on it and on the understudy's, even i
 - The score as dealt, plus the total forecast, plus the total luck, is exactly the final score, in the figures that show.
 - Nothing of the notes or the understudy's concert shows until your own concert with that choir is over.
 
-Press a line to **look back** at the page as it stood then. You can see any unprotected singer's forecast, play that yawn's chain, step to the line before or after, or return to your own final chord. Looking back never changes a concert, and it ends if you reload or open another choir.
+Press a line to **look back** at the page as it stood then. You can see any unprotected singer's forecast, play that yawn's chain, step to the line before or after, or return to your own final chord. Looking back never changes a concert, and it ends if you reload or open another choir. Its banner covers no singer's face or die.
+
+## Your record
+
+"Your concerts" lists every saved concert, with the latest first. After your score come the understudy's with that choir, and your **lead**, which is your score less the understudy's. Both sort as numbers. Above the list is the count of those in which you're ahead, behind and level.
+
+- The list never disagrees with the verdict that a concert gives, and the counts agree with the rows.
+- An unfinished concert has a dash for both figures, since the understudy's score would hint at the rolls to come. It isn't counted, and it goes last when you sort by either.
+- The figures fill in after the list opens, from the latest concert on. There are no counts until every finished concert has its figures, nor for an empty list.
+- Opening or sorting the list changes no concert, nor which one is forgotten next.
 
 ## Limits
 
