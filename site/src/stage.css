@@ -151,6 +151,9 @@
 @container (width < 460px) {
   .turn { right: 0; bottom: 56% }
   .risk { z-index: 1; right: -8%; bottom: 56%; padding: 0 0.2em; line-height: 1.3 }
+
+  /* The banner has to fit between the top row's heads and the 16px that's kept above the stage. */
+  .banner { padding: 0 12px; translate: -50% -15px; font-size: 13px; line-height: 17px }
 }
 
 @container (width < 262px) {

@@ -1,4 +1,4 @@
-import test_tabs { becomes_true, css, wait }
+import test_tabs { BrowserTab, becomes_true, css, wait }
 import ./page_helpers {
   end_early, expect_in_view, is_on_screen, open_choir_one, open_saved_concert, score, seat,
   start_yawn,
@@ -76,5 +76,24 @@ test "in any window, a look back has the stage and its controls in view, and a f
 
     tab.tap("Back to your final chord")
     expect score(tab) == "23" and is_on_screen(tab, ".stage", height)
+  }
+}
+
+fn is_banner_clear(tab: BrowserTab) -> Bool {
+  banner = tab.bounding_box(css(".banner"))
+  parts = tab.bounding_boxes(css(".stage .head, .stage .die"))
+  parts.size == 40 and parts.all(part => not part.overlaps(banner))
+}
+
+test "the banner of a look back is in view, and covers no singer's head or die" {
+  set_time_limit(120s)
+  tab = open_saved_concert()
+  for (width, height) in [(800, 360), (568, 320), (932, 430), (360, 640), (1280, 800)] {
+    tab.resize(width, height)
+    tab.click("6. Bruno")
+    for _ in 0..6 {
+      expect is_banner_clear(tab) and is_on_screen(tab, ".banner", height)
+      tab.press_in("Line before", "enter")
+    }
   }
 }
