@@ -4,6 +4,7 @@ import browser
 import router
 import storage
 import time
+import worker
 import ./diary { Diary, choir_for, parse_number }
 import ./game { ChoirNumber, Game, Move }
 import ./notes { Notes }
@@ -54,6 +55,21 @@ pub live rival_notes: Notes? = if @rival is some(concert) { notes.on(concert) } 
 
 pub fn notes_of(conductor: Conductor) -> Notes? {
   if conductor == :player { @own_notes } else { @rival_notes }
+}
+
+// They last only until a reload, so none can outlive the version of the understudy that made it.
+var rival_scores = understudy.Scores()
+
+// It's none until the concert is over, and `work_out_rival_score` has returned for it.
+pub fn known_rival_score(concert: Game) -> Int? { @rival_scores.beside(concert) }
+
+pub fn work_out_rival_score(concert: Game) {
+  if not concert.is_over() or known_rival_score(concert) is not none { return }
+
+  // A worker's script can't be loaded offline. The page then does the work itself.
+  found = await worker.run(() => understudy.score_beside(concert))
+    else understudy.score_beside(concert)
+  if found is some(score) { @rival_scores.add(score) }
 }
 
 fn local_date() -> time.Date { time.date(Clock.now() + 1m * Window.utc_offset_minutes()) }

@@ -1,27 +1,9 @@
 // The concerts that have been played in this browser, to compare or go back to.
-import fields
 import extra/data_table
 import widgets/dialog
 import ./concerts
-import ./game { ChoirNumber }
-
-data Line { number: Int, title: Text, score: Int, longest_chain: Int, state: Text }
-Line is fields.Fields
-
-fn line_for(number: ChoirNumber) -> Line {
-  concert = concerts.as_saved(number)
-  Line {
-    number,
-    title: concerts.title(number),
-    score: concert.score(),
-    longest_chain: concert.chains.map(chain => chain.links.size).max() else 0,
-    state: if concert.is_over() {
-      "Finished"
-    } else {
-      "{concert.yawns_left().with_noun("yawn", "yawns")} left"
-    },
-  }
-}
+import ./record
+import ./words
 
 pub view History(on.close) {
   live columns = [
@@ -29,9 +11,21 @@ pub view History(on.close) {
     data_table.column("state", "Progress"),
     data_table.column("longest_chain", "Longest chain", numeric: true),
     data_table.column("score", "Score", numeric: true),
+    data_table.column("rival_score", "Understudy", numeric: true),
+    data_table.column("lead", "Lead", numeric: true),
   ]
-  live lines = concerts.played.map(number => line_for(number))
+  live listed = concerts.played.map(number => concerts.as_saved(number))
+  live lines = @listed.map(concert => {
+    record.line_for(concert, concerts.title(concert.number), concerts.known_rival_score(concert))
+  })
+
   live table = data_table.table(@lines, line => "{line.number}", @columns, is_paged: false)
+
+  task fill_in {
+    restart on @listed
+
+    for concert in copy @listed { await concerts.work_out_rival_score(concert) }
+  }
 
   <dialog.Dialog class="history" aria-label="Your concerts" on.close={on.close()}>
     <h2>"Your concerts"</h2>
@@ -42,10 +36,19 @@ pub view History(on.close) {
       style.max-height="55vh"
     >
       view cell(line, field) {
-        if field == "title" {
-          <a class="row-link" href="?choir={line.number}" on.click={on.close()}>{line.title}</a>
-        } else {
-          "{@table.cell_text(line, field)}"
+        match field {
+          "title" => {
+            <a class="row-link" href="?choir={line.number}" on.click={on.close()}>{line.title}</a>
+          }
+          "rival_score" | "lead" if line.lead is none => {
+            <span class="blank">
+              if line.is_over { "…" } else { "—" }
+            </span>
+          }
+          "lead" if line.lead is some(lead) => {
+            <b class.ahead={lead > 0} class.behind={lead < 0}>{words.signed(F64(lead))}</b>
+          }
+          else => "{@table.cell_text(line, field)}"
         }
       }
     </data_table.Table>

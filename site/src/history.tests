@@ -1,7 +1,50 @@
-import test_tabs { css, wait }
-import ./page_helpers { dice, open_choir_one, play_six_yawns, seat }
+import json
+import test_tabs { BrowserTab, css, wait }
+import ./diary { Diary }
+import ./game { ChoirNumber, Move }
+import ./page_helpers {
+  dice, end_early, narration, open_choir, open_choir_one, open_saved_concert, play_six_yawns, score,
+  seat,
+}
 
 with test_tabs
+
+type Played = (ChoirNumber, List<Move>)
+
+const six_concerts: List<Played> = [
+  (1, [:yawn(7), :yawn(4), :yawn(3), :yawn(13), :yawn(18), :yawn(0)]),
+  (87, [:yawn(18), :yawn(16), :yawn(16), :yawn(16), :yawn(16), :yawn(17)]),
+  (13, [:finish]),
+  (9, [:yawn(8), :yawn(4), :yawn(1), :yawn(6), :finish]),
+  (28, [:yawn(17), :yawn(1), :yawn(10), :yawn(2), :finish]),
+  (63, [:finish]),
+]
+
+// Opens choir 201, in a browser where these have been played in order.
+fn open_after(played: [Played]) -> BrowserTab {
+  var saved = Diary()
+  for (number, moves) in played {
+    for move in moves { expect saved.play(number, move) }
+  }
+
+  tab = open_choir(201)
+  tab.store(:unsent, "concerts", json.encode(saved))
+  tab
+}
+
+// Waits until the figures have filled in.
+fn open_list(tab: BrowserTab) {
+  tab.click("Your concerts")
+  wait(5s)
+}
+
+fn rows(tab: BrowserTab) -> List<Text> { tab.texts(css(".history tbody tr:has(a)")) }
+
+fn choirs(tab: BrowserTab) -> Text {
+  tab.texts(css(".history .row-link")).join(" ").replace("Choir ", "")
+}
+
+fn sort_by(tab: BrowserTab, heading: Str) { tab.click(css(".history th button", text: heading)) }
 
 test "past concerts are listed with the latest first, and each can be opened again" {
   set_time_limit(120s)
@@ -12,8 +55,12 @@ test "past concerts are listed with the latest first, and each can be opened aga
   // Choir 2 is dealt 15255 24245 53566 15533, which is a trio and three rows of two duets.
   tab.visit("/?choir=2")
   tab.right_click(seat(0))
-  tab.click("Your concerts")
-  expect tab.texts(css("tbody tr")) == ["Choir 2 6 yawns left 0 31", "Choir 1 Finished 3 23"]
+  for is_reloaded in [false, true] {
+    if is_reloaded { tab.reload() }
+    open_list(tab)
+    expect rows(tab) == ["Choir 2 6 yawns left 0 31 — —", "Choir 1 Finished 3 23 59 −36"]
+  }
+
   tab.click(css("a", text: "Choir 1"))
   expect dice(tab) == "64461 11534 66364 61351" and tab.count(css(".history")) == 0
 }
@@ -33,4 +80,69 @@ test "a tab that's been open since yesterday leads to the new day's choir" {
   tab.click("Your concerts")
   tab.click("Go to tonight’s choir")
   expect tab.address() == "/?choir=20270302"
+}
+
+test "each row has the understudy's score and the lead, as the concert's own verdict does" {
+  set_time_limit(120s)
+  tab = open_after(six_concerts)
+  open_list(tab)
+  expect choirs(tab) == "63 28 9 13 87 1"
+  expect tab.texts(css("td .ahead")) == ["+13", "+5"]
+  expect tab.texts(css("td .behind")) == ["−6", "−48", "−36"]
+  expected: List<(Int, Str, Str, Str)> = [
+    (63, "26 13", "+13", "You beat the understudy by 13."),
+    (28, "105 100", "+5", "You beat the understudy by 5."),
+    (9, "52 58", "−6", "The understudy won by 6."),
+    (13, "27 27", "±0", "you tied with the understudy."),
+    (87, "31 79", "−48", "The understudy won by 48."),
+    (1, "23 59", "−36", "The understudy won by 36."),
+  ]
+  for at, (number, scores, lead, verdict) in expected {
+    expect rows(tab)[at].ends_with(" {scores} {lead}")
+    tab.click(css("a", text: "Choir {number}"))
+    expect narration(tab).ends_with(verdict)
+    expect tab.texts(css(".figures dd"))[1..].join(" ") == scores
+    open_list(tab)
+  }
+}
+
+test "both columns sort as numbers, with an unfinished concert last, and nothing is saved" {
+  set_time_limit(120s)
+  tab = open_after(six_concerts + [(2, [:yawn(0)])])
+  saved = tab.stored(:unsent, "concerts")
+  open_list(tab)
+  sort_by(tab, "Lead")
+  expect choirs(tab) == "87 1 9 13 28 63 2"
+  sort_by(tab, "Lead")
+  expect choirs(tab) == "63 28 13 9 1 87 2"
+  sort_by(tab, "Understudy")
+  expect choirs(tab) == "63 13 9 1 87 28 2"
+  tab.click(css("a", text: "Choir 28"))
+  expect narration(tab) == "Bravo! You beat the understudy by 5."
+  open_list(tab)
+  expect choirs(tab) == "2 63 28 9 13 87 1"
+  expect saved is not none and tab.stored(:unsent, "concerts") == saved
+}
+
+test "the list has the final figures during a look back, and doesn't end it" {
+  tab = open_saved_concert()
+  tab.click("6. Bruno")
+  open_list(tab)
+  expect rows(tab) == ["Choir 1 Finished 3 23 59 −36"]
+  if each(false, true) { tab.click("Close") } else { tab.press("escape") }
+  expect tab.is_visible("The understudy’s concert, line 6 of 6") and score(tab) == "59"
+}
+
+test "an open list follows another tab, and keeps the score of a choir that's begun afresh secret" {
+  set_time_limit(120s)
+  (tab, other) = (open_saved_concert(), open_choir(63))
+  other.right_click(seat(0))
+  open_list(tab)
+  expect rows(tab)[0] == "Choir 63 6 yawns left 0 26 — —"
+  end_early(other)
+  wait(1s)
+  expect rows(tab) == ["Choir 63 Finished 0 26 13 +13", "Choir 1 Finished 3 23 59 −36"]
+  tab.store(:unsent, "concerts", `{"entries":[{"number":1,"moves":[{"yawn":7}]}]}`)
+  wait(1s)
+  expect rows(tab) == ["Choir 1 5 yawns left 1 31 — —"]
 }

@@ -168,7 +168,8 @@ test "an unfinished concert shows nothing of the look back that it was opened fr
   tab.click(line("understudy", 3))
   tab.click(seat(5))
   tab.click("Your concerts")
-  expect tab.texts(css(".history tbody tr"))[0] == "Choir 1 Finished 3 23"
+  wait(1s)
+  expect tab.texts(css(".history tbody tr"))[0] == "Choir 1 Finished 3 23 59 −36"
   tab.click(css("a", text: "Choir 26"))
   expect dice(tab) == unfinished and has_left(tab, "1 yawn") and tab.is_disabled("Yawn")
   expect tab.count(css(".notes, .best, .bookmark, .banner")) == 0

@@ -21,6 +21,26 @@ pub fn concert_beside(concert: Game) -> Game? {
   if concert.is_over() { conduct(concert.number) } else { none }
 }
 
+// The understudy's score with one choir.
+pub type Score { number: ChoirNumber, points: Int }
+
+pub fn score_beside(concert: Game) -> Score? {
+  rival = try concert_beside(concert)
+  Score { number: concert.number, points: rival.score() }
+}
+
+// The scores that have been worked out so far, since each takes thousands of trials.
+pub type Scores { known: Map<ChoirNumber, Int> = Map() }
+
+pub fn Scores.new() -> Scores { Scores {} }
+
+pub fn Scores.add(edit self, score: Score) { @known[score.number] = score.points }
+
+// A choir that the diary has forgotten can be played afresh, and its score is then a secret again.
+pub fn Scores.beside(self, concert: Game) -> Int? {
+  if concert.is_over() { @known.get(concert.number) } else { none }
+}
+
 fn conduct(number: ChoirNumber) -> Game {
   // It plays a whole concert, and makes no move but those that `next_moves` picks from what shows.
   claim result.is_over() and any turns in 1..=6 { after_turns(Game(number), turns) == result }

@@ -1,0 +1,34 @@
+// The player's record against the understudy, with a line for each concert.
+import fields
+import ./game { Game }
+
+pub data Line {
+  number: Int,
+  title: Text,
+  score: Int,
+  rival_score: Int?,
+  lead: Int?,
+  longest_chain: Int,
+  is_over: Bool,
+  state: Text,
+}
+pub Line is fields.Fields
+
+// `rival_score` is none if the concert is unfinished, or the score has yet to be worked out.
+pub fn line_for(concert: Game, title: Str, rival_score: Int?) -> Line {
+  score = concert.score()
+  Line {
+    number: concert.number,
+    title,
+    score,
+    rival_score,
+    lead: rival_score.map(rival => score - rival),
+    longest_chain: concert.chains.map(chain => chain.links.size).max() else 0,
+    is_over: concert.is_over(),
+    state: if concert.is_over() {
+      "Finished"
+    } else {
+      "{concert.yawns_left().with_noun("yawn", "yawns")} left"
+    },
+  }
+}
