@@ -1,6 +1,7 @@
 .history { width: min(44rem, 100vw - 24px); max-width: none }
 h2 { margin: 0; color: var(--gold); font-size: 1.6rem; font-family: var(--font-heading) }
 
+.counts { margin: 0 }
 .blank { color: var(--muted-foreground) }
 .behind { color: var(--loss) }
 

@@ -2,7 +2,7 @@
 import extra/data_table
 import widgets/dialog
 import ./concerts
-import ./record
+import ./record { Line }
 import ./words
 
 pub view History(on.close) {
@@ -29,6 +29,7 @@ pub view History(on.close) {
 
   <dialog.Dialog class="history" aria-label="Your concerts" on.close={on.close()}>
     <h2>"Your concerts"</h2>
+    if not @lines.is_empty() { <Counts lines={@lines}/> }
     <data_table.Table
       table={@table}
       label="Concerts"
@@ -59,4 +60,25 @@ pub view History(on.close) {
       <button class="primary" on.click={on.close()}>"Close"</button>
     </footer>
   </dialog.Dialog>
+}
+
+view Counts(lines: List<Line>) {
+  <p class="counts" role="status">
+    if record.tally(lines) is some(tally) {
+      "You’re "
+      <b class="ahead">"ahead in {tally.ahead}"</b>
+      ", "
+      <b class="behind">"behind in {tally.behind}"</b>
+      " and "
+      <b>"level in {tally.level}"</b>
+      if tally.unfinished > 0 { ", with {tally.unfinished} unfinished." } else { "." }
+    } else {
+      "Working out your record…"
+
+      // A screen reader would otherwise read out every step.
+      <span class="blank" aria-hidden="true">
+        " {lines.count(line => line.is_waiting())} to go"
+      </span>
+    }
+  </p>
 }

@@ -1,5 +1,5 @@
 import json
-import test_tabs { BrowserTab, css, wait }
+import test_tabs { BrowserTab, becomes_true, css, wait }
 import ./diary { Diary }
 import ./game { ChoirNumber, Move }
 import ./page_helpers {
@@ -44,6 +44,8 @@ fn choirs(tab: BrowserTab) -> Text {
   tab.texts(css(".history .row-link")).join(" ").replace("Choir ", "")
 }
 
+fn counts(tab: BrowserTab) -> Text { tab.texts(css(".counts")).join(" ") }
+
 fn sort_by(tab: BrowserTab, heading: Str) { tab.click(css(".history th button", text: heading)) }
 
 test "past concerts are listed with the latest first, and each can be opened again" {
@@ -59,6 +61,7 @@ test "past concerts are listed with the latest first, and each can be opened aga
     if is_reloaded { tab.reload() }
     open_list(tab)
     expect rows(tab) == ["Choir 2 6 yawns left 0 31 — —", "Choir 1 Finished 3 23 59 −36"]
+    expect counts(tab) == "You’re ahead in 0, behind in 1 and level in 0, with 1 unfinished."
   }
 
   tab.click(css("a", text: "Choir 1"))
@@ -69,6 +72,7 @@ test "an empty list says so, and leads to tonight's choir" {
   tab = open_choir_one()
   tab.click("Your concerts")
   expect tab.is_visible("Make a singer yawn, and your first concert will be here.")
+  expect tab.count(css(".counts")) == 0
   tab.click("Go to tonight’s choir")
   expect tab.is_visible("Tonight’s choir") and tab.count(css(".history")) == 0
 }
@@ -87,6 +91,7 @@ test "each row has the understudy's score and the lead, as the concert's own ver
   tab = open_after(six_concerts)
   open_list(tab)
   expect choirs(tab) == "63 28 9 13 87 1"
+  expect counts(tab) == "You’re ahead in 2, behind in 3 and level in 1."
   expect tab.texts(css("td .ahead")) == ["+13", "+5"]
   expect tab.texts(css("td .behind")) == ["−6", "−48", "−36"]
   expected: List<(Int, Str, Str, Str)> = [
@@ -117,6 +122,7 @@ test "both columns sort as numbers, with an unfinished concert last, and nothing
   expect choirs(tab) == "63 28 13 9 1 87 2"
   sort_by(tab, "Understudy")
   expect choirs(tab) == "63 13 9 1 87 28 2"
+  expect counts(tab) == "You’re ahead in 2, behind in 3 and level in 1, with 1 unfinished."
   tab.click(css("a", text: "Choir 28"))
   expect narration(tab) == "Bravo! You beat the understudy by 5."
   open_list(tab)
@@ -142,7 +148,56 @@ test "an open list follows another tab, and keeps the score of a choir that's be
   end_early(other)
   wait(1s)
   expect rows(tab) == ["Choir 63 Finished 0 26 13 +13", "Choir 1 Finished 3 23 59 −36"]
+  expect counts(tab) == "You’re ahead in 1, behind in 1 and level in 0."
   tab.store(:unsent, "concerts", `{"entries":[{"number":1,"moves":[{"yawn":7}]}]}`)
   wait(1s)
   expect rows(tab) == ["Choir 1 5 yawns left 1 31 — —"]
+  expect counts(tab) == "You’re ahead in 0, behind in 0 and level in 0, with 1 unfinished."
+}
+
+fn sung_at_once(count: Int) -> List<Played> {
+  List.filled_by(count, at => (ChoirNumber(at + 1), [Move.finish]))
+}
+
+test "the list can be scrolled, closed or left for a concert while its figures fill in" {
+  set_time_limit(120s)
+  tab = open_after(sung_at_once(200))
+  tab.click("Your concerts")
+  expect rows(tab)[0] == "Choir 200 Finished 0 19 … …"
+  expect counts(tab) == "Working out your record… 200 to go"
+  wait(50ms)
+  tab.click("Close")
+  tab.click("Your concerts")
+  expect rows(tab)[0] == "Choir 200 Finished 0 19 40 −21" and counts(tab).starts_with("Working")
+
+  // New figures don't move the list.
+  tab.scroll_by(css("a", text: "Choir 199"), 0.0, 1200.0)
+  wait(50ms)
+  link = css("a", text: "Choir 168")
+  place = tab.bounding_box(link)
+  wait(300ms)
+  expect tab.bounding_box(link) == place and rows(tab).any(row => row.ends_with("−65"))
+  expect counts(tab).starts_with("Working")
+  tab.click(link)
+  expect narration(tab).ends_with("The understudy won by 65.")
+}
+
+test "a full diary has no counts but the whole ones, and the oldest concert is still the next to go" {
+  set_time_limit(5m)
+  whole = "You’re ahead in 7, behind in 187 and level in 6."
+  tab = open_after(sung_at_once(200))
+  tab.click("Your concerts")
+  sort_by(tab, "Lead")
+  expect becomes_true(5s, () => not counts(tab).starts_with("Working out your record…"))
+  expect counts(tab) == whole
+  expect choirs(tab).starts_with("168 ") and rows(tab)[0].ends_with(" −65")
+  tab.click("Close")
+
+  end_early(tab)
+  open_list(tab)
+  expect rows(tab)[..2] == ["Choir 201 Finished 0 56 92 −36", "Choir 200 Finished 0 19 40 −21"]
+  expect counts(tab) == whole
+  tab.scroll_by(css("a", text: "Choir 199"), 0.0, 20_000.0)
+  wait(1s)
+  expect choirs(tab).ends_with(" 4 3 2")
 }

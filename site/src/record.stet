@@ -32,3 +32,18 @@ pub fn line_for(concert: Game, title: Str, rival_score: Int?) -> Line {
     },
   }
 }
+
+pub data Tally { ahead: Int, behind: Int, level: Int, unfinished: Int }
+
+// It's none while any finished concert lacks its lead, so a part can't pass for the whole.
+pub fn tally(lines: [Line]) -> Tally? {
+  if lines.any(line => line.is_waiting()) { return none }
+  Tally {
+    ahead: lines.count(line => line.lead is some(lead) and lead > 0),
+    behind: lines.count(line => line.lead is some(lead) and lead < 0),
+    level: lines.count(line => line.lead == 0),
+    unfinished: lines.count(line => not line.is_over),
+  }
+}
+
+pub fn Line.is_waiting(self) -> Bool { @is_over and @lead is none }
