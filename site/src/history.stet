@@ -9,10 +9,10 @@ pub view History(on.close) {
   live columns = [
     data_table.column("title", "Choir"),
     data_table.column("state", "Progress"),
-    data_table.column("longest_chain", "Longest chain", numeric: true),
-    data_table.column("score", "Score", numeric: true),
-    data_table.column("rival_score", "Understudy", numeric: true),
-    data_table.column("lead", "Lead", numeric: true),
+    data_table.column("longest_chain", "Longest chain", width: 136, numeric: true),
+    data_table.column("score", "Score", width: 88, numeric: true),
+    data_table.column("rival_score", "Understudy", width: 124, numeric: true),
+    data_table.column("lead", "Lead", width: 84, numeric: true),
   ]
   live listed = concerts.played.map(number => concerts.as_saved(number))
   live lines = @listed.map(concert => {
@@ -34,7 +34,7 @@ pub view History(on.close) {
       table={@table}
       label="Concerts"
       empty="Make a singer yawn, and your first concert will be here."
-      style.max-height="55vh"
+      style.max-height="min(55vh, 100dvh - 184px)"
     >
       view cell(line, field) {
         match field {

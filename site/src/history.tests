@@ -3,8 +3,8 @@ import test_tabs { BrowserTab, becomes_true, css, wait }
 import ./diary { Diary }
 import ./game { ChoirNumber, Move }
 import ./page_helpers {
-  dice, end_early, narration, open_choir, open_choir_one, open_saved_concert, play_six_yawns, score,
-  seat,
+  dice, end_early, expect_in_view, narration, open_choir, open_choir_one, open_saved_concert,
+  play_six_yawns, score, seat,
 }
 
 with test_tabs
@@ -200,4 +200,25 @@ test "a full diary has no counts but the whole ones, and the oldest concert is s
   tab.scroll_by(css("a", text: "Choir 199"), 0.0, 20_000.0)
   wait(1s)
   expect choirs(tab).ends_with(" 4 3 2")
+}
+
+test "in any window, the counts and every figure can be read without scrolling sideways" {
+  set_time_limit(120s)
+  tab = open_after(six_concerts + [(20270228, [:yawn(0)])])
+  open_list(tab)
+  for (width, height) in [
+    (320, 480), (360, 640), (568, 320), (768, 1024), (800, 360), (1280, 800),
+  ] {
+    tab.resize(width, height)
+    expect_in_view(tab, [".counts", ".history footer"], height)
+    frame = tab.bounding_box(css(".counts"))
+    expect frame.x >= 0.0 and frame.x + frame.width <= F64(width)
+    for box in tab.bounding_boxes(css(".history b, .history .blank, .history .row-link")) {
+      expect box.x >= frame.x and box.x + box.width <= frame.x + frame.width
+    }
+
+    for part in [".history", ".history div:has(> table)", ".history td"] {
+      expect not tab.overflows_horizontally(css(part))
+    }
+  }
 }
