@@ -54,14 +54,19 @@ def yawn(run, seat):
     wait_until_open(run)
 
 
-def main():
+def begin():
+    """Skips the script if there's no Chromium, and ends it if it hangs."""
     if not CHROMIUM:
         with open(os.environ["SKIP_FILE"], "w") as reason:
             reason.write("It needs Chromium.")
-        return
+        sys.exit()
 
     signal.signal(signal.SIGALRM, lambda *_: sys.exit("The page stopped answering."))
     signal.alarm(180)
+
+
+def main():
+    begin()
     files = functools.partial(http.server.SimpleHTTPRequestHandler, directory=os.environ["SITE"])
     server = http.server.ThreadingHTTPServer(("127.0.0.1", 0), files)
     threading.Thread(target=server.serve_forever, daemon=True).start()
@@ -85,4 +90,5 @@ def main():
                 time.sleep(0.1)
 
 
-main()
+if __name__ == "__main__":
+    main()
