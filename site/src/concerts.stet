@@ -67,8 +67,8 @@ pub fn work_out_rival_score(concert: Game) {
   if not concert.is_over() or known_rival_score(concert) is not none { return }
 
   // A worker's script can't be loaded offline. The page then does the work itself.
-  found = await worker.run(() => understudy.score_beside(concert))
-    else understudy.score_beside(concert)
+  found =
+    await worker.run(() => understudy.score_beside(concert)) else understudy.score_beside(concert)
   if found is some(score) { @rival_scores.add(score) }
 }
 

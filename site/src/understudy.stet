@@ -23,21 +23,35 @@ pub fn concert_beside(concert: Game) -> Game? {
 
 // The understudy's score with one choir.
 pub type Score { number: ChoirNumber, points: Int }
+  claim @points == conduct(@number).score()
 
 pub fn score_beside(concert: Game) -> Score? {
+  claim (result is not none) == concert.is_over()
+  claim if result is some(score) { score.number == concert.number }
+
   rival = try concert_beside(concert)
   Score { number: concert.number, points: rival.score() }
 }
 
 // The scores that have been worked out so far, since each takes thousands of trials.
 pub type Scores { known: Map<ChoirNumber, Int> = Map() }
+  claim every number, points in @known { points == conduct(number).score() }
 
 pub fn Scores.new() -> Scores { Scores {} }
 
-pub fn Scores.add(edit self, score: Score) { @known[score.number] = score.points }
+pub fn Scores.add(edit self, score: Score) {
+  claim @known.has(score.number) and every number, _ in old @known { @known.has(number) }
+
+  @known[score.number] = score.points
+}
 
 // A choir that the diary has forgotten can be played afresh, and its score is then a secret again.
 pub fn Scores.beside(self, concert: Game) -> Int? {
+  claim (result is not none) == (concert.is_over() and @known.has(concert.number))
+
+  // It's the score of the very concert that the verdict goes by.
+  claim if result is not none { result == concert_beside(concert)?.score() }
+
   if concert.is_over() { @known.get(concert.number) } else { none }
 }
 
