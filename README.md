@@ -5,7 +5,7 @@ A reroll game on a choir of twenty dice. Each of the four rows scores for its be
 Press a singer to see the odds, and press again to make them yawn. The arrows, Y and P do the same from the keyboard, and a right-click gives a peppermint. There's a new choir each day, and `?choir=26` in the address opens the same dice for anyone.
 
     stet run --watch    # serves it at http://127.0.0.1:8080
-    stet test --scripts # some tests need Chromium, and the script needs Python
+    stet test --scripts # some tests need Chromium, and the scripts need Python
     stet prove
     stet release        # writes the site to site/dist
 
@@ -37,6 +37,7 @@ Press a line to **look back** at the page as it stood then. You can see any unpr
 - **The best choice looks one yawn ahead, and doesn't judge where peppermints went.**
 - **Friends share the rolls.** They follow from the choir's number, so anyone can learn them in a private window, or from the code, and then play a perfect concert.
 - **The latest 200 concerts are kept.** One that's forgotten, even unfinished, can be played afresh with its rolls known. So can one whose moves couldn't be saved because storage was full, which the page does report.
+- **The understudy's scores aren't saved.** The list works them out again after a reload, in a worker, or on the page itself if it's offline. For 200 concerts that took about two seconds on a desktop, or four without the worker.
 - **A damaged diary is left out.** If one saved move can't be read, the page leaves out the whole diary and says nothing. The page itself never writes such a move.
 - **A reload after midnight opens the new day's choir,** at the plain address. An unfinished concert is still in "Your concerts".
 - **A note that has begun may finish,** even after Mute or Skip. The final chord rings on for up to 2.6 seconds.
@@ -62,12 +63,14 @@ Press a line to **look back** at the page as it stood then. You can see any unpr
 - A concert has notes exactly when it's over. They have a line for each yawn, in order, and one for an early final chord, each with the dice and peppermints of that moment.
 - A line's forecast and best choice are worked out from those dice and peppermints and the choice made, and from nothing else. No unprotected singer has a higher forecast than the best choice, nor has the final chord, and ties go as is said above. The best forecast is never below 0, and it equals the line's own just when the choice made is the best.
 - A yawn's luck is its real change less its forecast, and the score as dealt, plus the total forecast and the total luck, is exactly the final score.
+- A score that's kept for the list is that of the same understudy's concert that the verdict goes by. It's given only beside a concert that's over, even if that choir was finished once before. A row's lead is its score less that one.
+- There are counts exactly when every finished row has the understudy's score. They're those of the rows whose score is above, below and equal to it, and with the unfinished ones they add up to all the rows.
 
 **Checked by the compiler:** the forecast, the judging of a choice and the understudy's choice of move never call the function that makes the real rolls. Only diary.stet and the understudy can play a game, and only diary.stet can build a diary's entries. While the page runs, only the real rolls start a seeded generator, and only a move or the mute button writes to Stet's storage. These limits are in package.stet and at the top of app.stet.
 
-**Where the proofs stop.** They're about calls that return, and those about the show rely on Stet's experimental model of a page. None says what a view draws, or that concerts.stet and session.stet hand the rules the right concert, move, line and frame, and start the show. The limits trust game.stet, diary.stet, understudy.stet, `concerts.play` and `sound.toggle`, so code that's added there could still see ahead. So could code that does a library's work by hand. Tests cover that stretch. They play whole concerts on the page beside a `Game`, and compare each frame of every yawn and of the replay. Before each of one concert's six yawns, they also check that every singer's forecast follows from what's on the stage, and they do the same in one look back.
+**Where the proofs stop.** They're about calls that return, and those about the show rely on Stet's experimental model of a page. None says what a view draws, or that concerts.stet, session.stet and history.stet hand the rules the right concert, move, line and frame, and start the show. The limits trust game.stet, diary.stet, understudy.stet, `concerts.play` and `sound.toggle`, so code that's added there could still see ahead. So could code that does a library's work by hand. Tests cover that stretch. They play whole concerts on the page beside a `Game`, and compare each frame of every yawn and of the replay. Before each of one concert's six yawns, they also check that every singer's forecast follows from what's on the stage, and they do the same in one look back.
 
-**Only tested:** all that the page draws and says, and whom each key acts on. Also how close the trials come to the true odds, the forecast's averages, that the notes round them as the podium does (for every possible average), the subtraction and total for points passed up, which peppermints a line calls new, looking back, the layout on phones, the fairness of the dice, that a choir's number keeps its rolls from one version to the next, which dice are lit, how well the understudy plays, and saving in the browser, for which test/crash.py kills a real one. The tests check the notes' pitches and that every sound plays without an error, but nobody has listened to them.
+**Only tested:** all that the page draws and says, and whom each key acts on. Also how close the trials come to the true odds, the forecast's averages, that the notes round them as the podium does (for every possible average), the subtraction and total for points passed up, which peppermints a line calls new, looking back, that the verdict's words match the list's lead, the list's order, that its figures do fill in while it stays usable (test/full_diary.py uses a real worker), the layout on phones, the fairness of the dice, that a choir's number keeps its rolls from one version to the next, which dice are lit, how well the understudy plays, and saving in the browser, for which test/crash.py kills a real one. The tests check the notes' pitches and that every sound plays without an error, but nobody has listened to them.
 
 ## Where the brief was silent
 
@@ -89,7 +92,7 @@ It's all in site/src, where a file's tests and styles are beside it.
 
 | | Files |
 |-|-|
-| The rules, with no vars or views | choir, chain, scoring, game, forecast, shading, choices, notes, understudy, diary |
+| The rules, with no vars or views | choir, chain, scoring, game, forecast, shading, choices, notes, understudy, record, diary |
 | Plain helpers for the page | playback, words, cast, keys |
 | The state | concerts (what's open and saved), session (the player's choices, and any look back), show (animation), sound |
 | The views | app, stage, singer, die, trail, scoreboard, podium, outlook, chart, program, review, notebook, look_back, help, history |
