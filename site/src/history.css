@@ -18,13 +18,12 @@ h2 { margin: 0; color: var(--gold); font-size: 1.6rem; font-family: var(--font-h
   .history :global(tr:has(.row-link)) {
     display: grid;
     grid-template-columns: 8fr 4.5fr 7fr 5fr;
-    align-items: baseline;
     gap: 2px;
     padding-block: 8px;
   }
 
   .history :global(tr::before), .history :global(tr::after) { content: none }
-  .history :global(tr:has(.row-link) td) { display: block; padding: 0 }
+  .history :global(tr:has(.row-link) td) { display: block; align-self: baseline; padding: 0 }
   .history :global(td:nth-child(-n + 2)) { grid-column: span 2 }
   .history :global(td:nth-child(2)::before) { content: none }
 

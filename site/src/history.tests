@@ -222,3 +222,15 @@ test "in any window, the counts and every figure can be read without scrolling s
     }
   }
 }
+
+test "on a phone, a long list can be sorted and scrolled to its end" {
+  set_time_limit(120s)
+  tab = open_after(sung_at_once(200))
+  tab.resize(360, 640)
+  open_list(tab)
+  tab.type(css(".history select"), "Lead, descending")
+  tab.scroll_by(css(".history select"), 0.0, 40_000.0)
+  wait(1s)
+  expect choirs(tab).ends_with(" 168")
+  expect_in_view(tab, [`tr:has([href="?choir=168"])`], 640)
+}
