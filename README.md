@@ -44,33 +44,55 @@ Press a line to **look back** at the page as it stood then. You can see any unpr
 
 ## The rules that it keeps
 
-**Proved,** for every choir and every roll:
+These are **proved,** for every choir and every roll. They're about what the game works out, and what the page then draws is only tested.
+
+**Yawns and peppermints**
 
 - No die rerolls more than once in a yawn, and every yawn dies out.
-- A protected die never rerolls, whatever move is made. Once a yawn has followed its peppermint, it keeps both that and its number for the rest of the concert.
+- A protected die never rerolls. Once a yawn has followed its peppermint, it keeps the peppermint and its number for the rest of the concert.
 - A die catches a yawn only from a neighbor who has just rolled its number, where neighbors share a side in four rows of five. Every unprotected neighbor who shows that number does catch it, unless they already have.
 - Dice yawn in the order that they caught it. Those who caught it together go above, left, right and then below.
-- A yawn starts at the chosen die, and changes only the dice in its chain. No other move changes a number, so each chain starts from the numbers that the last one left.
+- A yawn starts at the chosen die, and changes only the dice in its chain. No other move changes a number.
 - A real roll depends only on the choir's number, which yawn it is and the seat, so no forecast can alter it.
-- A concert has at most six yawns and three peppermints. It ends at the sixth yawn or when you ask, and then nothing changes. Until then, any unprotected die can be made to yawn, or be given a peppermint if one is left. A peppermint comes or goes only where it's asked to, and can be taken back just until the next yawn.
-- The page makes its moves through the diary, which records one exactly when these rules allow it, and rebuilds the very game that they give, whatever moves were saved. A move changes no other concert, except that a full diary forgets the one played longest ago.
+
+**A concert**
+
+- It has at most six yawns and three peppermints. It ends at the sixth yawn or when you ask, and then nothing changes.
+- Until then, any unprotected die can be made to yawn, or be given a peppermint if one is left. A peppermint comes or goes only when you ask, and can be taken back only until the next yawn.
+- The diary, which holds your saved concerts, records a move exactly when these rules allow it. A concert that's rebuilt from the diary follows the same rules.
+- A move changes no other concert, except that a full diary forgets the one whose last move is oldest.
 - A row scores the best harmony that it holds, and twenty dice score the sum of their four rows. What each harmony is worth, and that the right dice are scored, is only tested.
-- A forecast depends only on the dice and peppermints that show, so two concerts that look alike get the same one, whatever rolls they have in store. It never gives a protected die any risk, even once the peppermint is eaten.
-- A die's risk is the share of the 600 trials in which it rerolled, to within a percentage point. Each trial follows the rules of a real yawn, and its change in score counts the whole chain.
-- The understudy plays a whole concert of allowed moves, and picks each from the dice and peppermints that show at the time. It gives that concert only beside one that's over, and it's with the same choir.
-- The chain that's picked for the replay rerolled the most dice, and is the earliest if there's a tie. The show at the end of a concert, even one that ended early, goes from the final chord to playing back that chain, unless it's cut short or nobody has yawned. What cuts it short, and that it steps through every row and every die, is only tested.
-- A frame of a chain has the peppermints of that moment, and each die keeps its old number until it lands.
+- The replay is of the chain that rerolled the most dice, or the earliest if there's a tie. It follows the final chord, even an early one, unless the show is cut short or nobody has yawned. What cuts it short, and that it steps through every row and every die, is only tested.
+- While a chain plays, the peppermints are those of that moment, and each die keeps its old number until it lands.
+
+**Forecasts and notes**
+
+- A forecast depends only on the dice and peppermints that show, so two concerts that look alike get the same one, whatever rolls they have in store. It never gives a protected die any risk.
+- A die's risk is the share of the 600 trials in which it rerolled, to within a percentage point. Each trial follows the rules of a real yawn, and its change in score counts the whole chain. Averaging those changes, and rounding to a tenth, is only tested.
 - A concert has notes exactly when it's over. They have a line for each yawn, in order, and one for an early final chord, each with the dice and peppermints of that moment.
-- A line's forecast and best choice are worked out from those dice and peppermints and the choice made, and from nothing else. No unprotected singer has a higher forecast than the best choice, nor has the final chord, and ties go as is said above. The best forecast is never below 0, and it equals the line's own just when the choice made is the best.
-- A yawn's luck is its real change less its forecast, and the score as dealt, plus the total forecast and the total luck, is exactly the final score.
-- A score that's kept for the list is that of the same understudy's concert that the verdict goes by. It's given only beside a concert that's over, even if that choir was finished once before. A row's lead is its score less that one.
-- There are counts exactly when every finished row has the understudy's score. They're those of the rows whose score is above, below and equal to it, and with the unfinished ones they add up to all the rows.
+- A line's forecast and best choice depend only on those dice and peppermints, and on the choice that the line names. That it names the singer you chose is only tested.
+- No unprotected singer has a higher forecast than the best choice, nor has the final chord. Ties go as "Going over a concert" says, so nothing is called better than your choice unless its forecast is higher.
+- A yawn's luck is its real change less its forecast. The score as dealt, plus the total forecast and the total luck, is exactly the final score. That each total is the sum of its own column is only tested.
 
-**Checked by the compiler:** the forecast, the judging of a choice and the understudy's choice of move never call the function that makes the real rolls. Only diary.stet and the understudy can play a game, and only diary.stet can build a diary's entries. While the page runs, only the real rolls start a seeded generator, and only a move or the mute button writes to Stet's storage. These limits are in package.stet and at the top of app.stet.
+**The understudy and your record**
 
-**Where the proofs stop.** They're about calls that return, and those about the show rely on Stet's experimental model of a page. None says what a view draws, or that concerts.stet, session.stet and history.stet hand the rules the right concert, move, line and frame, and start the show. The limits trust game.stet, diary.stet, understudy.stet, `concerts.play` and `sound.toggle`, so code that's added there could still see ahead. So could code that does a library's work by hand. Tests cover that stretch. They play whole concerts on the page beside a `Game`, and compare each frame of every yawn and of the replay. Before each of one concert's six yawns, they also check that every singer's forecast follows from what's on the stage, and they do the same in one look back.
+- The understudy plays a whole concert of allowed moves with your choir, and picks each from the dice and peppermints that show at the time.
+- Its concert and its score are kept from you until yours is over, even if you're playing a forgotten choir again.
+- The list and the verdict go by the same score for the understudy, and a row's lead is your score less that one.
+- There are counts exactly when every finished row has the understudy's score. They count the rows in which you're ahead, behind and level, and with the unfinished ones they add up to all the rows.
 
-**Only tested:** all that the page draws and says, and whom each key acts on. Also how close the trials come to the true odds, the forecast's averages, that the notes round them as the podium does (for every possible average), the subtraction and total for points passed up, which peppermints a line calls new, looking back, that the verdict's words match the list's lead, the list's order, that its figures do fill in while it stays usable (test/full_diary.py uses a real worker), the layout on phones, the fairness of the dice, that a choir's number keeps its rolls from one version to the next, which dice are lit, how well the understudy plays, and saving in the browser, for which test/crash.py kills a real one. The tests check the notes' pitches and that every sound plays without an error, but nobody has listened to them.
+**Checked by the compiler:** the forecast, the judging of a choice and the understudy's choice of move never call the function that makes the real rolls. Only diary.stet and the understudy can play a game, and only diary.stet can build a diary's entries. While the page runs, only the real rolls start a seeded generator, and only a move or the mute button writes to Stet's storage. These limits are in package.stet and at the top of app.stet. They trust game.stet, diary.stet, understudy.stet, `concerts.play` and `sound.toggle`, so code that's added there could still see the rolls to come. So could code that works out the generator's numbers by hand.
+
+**Where the proofs stop.** They don't rule out a panic or a hang, and those about the show rely on Stet's experimental model of a page. Nor do they say that the page hands the rules the right concert, move, line or step of a chain, or that it starts the show. That's the work of concerts.stet, session.stet and history.stet, and it's only tested. The tests play whole concerts on the page, and compare each step of every yawn and of the replay with the rules' own answer. They also check that every singer's forecast follows from what's on the stage, before each of one concert's six yawns and in one look back.
+
+**Also only tested:**
+
+- Playing: whom each key acts on, which dice are lit, and the layout on phones.
+- The dice: that they're fair, that a choir's number keeps its rolls from one version to the next, and how close the trials come to the true odds.
+- The notes: that they round as the podium does (for every possible average), the points passed up, which peppermints a line calls new, and looking back.
+- Your record: how well the understudy plays, that the verdict's words match the list's lead, the list's order, and that its figures fill in while it stays usable (test/full_diary.py uses a real worker).
+- Saving in the browser, for which test/crash.py kills a real one.
+- Sound: the pitches, and that every sound plays without an error. Nobody has listened to it.
 
 ## Where the brief was silent
 
