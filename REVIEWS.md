@@ -39,3 +39,38 @@ I didn't try another browser, a real phone, midnight or the sound.
 ### What the claims permit
 
 In a copy, two slips in notes.stet each passed `stet prove`: judging a line by the last singer of its chain, which is hindsight, and swapping the total forecast with the total luck. notes.tests catches both. README.md now says that these are only tested.
+
+## 2027-01-09, a second look, of 71b5941
+
+The code is the same as above, so that review's two bugs are still open. I looked where it didn't, and found no wrong roll, score or count, and no lost move that a player could cause. There are two more small bugs.
+
+### Bugs
+
+1. **P ignores the singer under the pointer, if the pointer got there during a yawn.**
+   - Input: in choir 1, with a mouse, make Alba yawn. While she's yawning, move the pointer to Toby. When the yawn is over, move it about on Toby, and press P.
+   - Right: Toby gets a peppermint, since README.md says that "P acts on the one under the pointer". He does if the pointer arrives after the yawn.
+   - Seen: nothing happens, and three peppermints are left. Pointing at him shows no forecast either, so Y does nothing too. A right-click on the same spot does give him the peppermint.
+2. **On a tablet held sideways, the notes' last column is cut off.**
+   - Input: at 1180 by 820 with touch, play the ticket's choir 28 (Bo, Sunny, Theo, Selma, the final chord), and press "Go over both concerts".
+   - Right: every line shows its points passed up, as it does at 1024 by 768. notebook.tests asks that the notes "fit any window".
+   - Seen: your "Passed up" column looks empty, and the understudy's shows only part of each first digit. The tables are 34 and 26 pixels too wide, and each has to be scrolled sideways. Choirs 1 and 87 lose less. It also happens at 1194 by 834 and 1280 by 800 with touch, while a mouse loses 3 pixels at most.
+
+**The first review's bug 2 can also happen during a concert.** At 320 by 568 with touch, give all three peppermints in choir 1, and choose Amara. The page is then 343 pixels wide, and "No peppermints left" runs off its edge.
+
+### For the owner to decide
+
+- **The notes can mark down the choice that's really best.** README.md says that how close the trials come to the true odds is only tested. I compared every opening forecast of choirs 1 to 100 with 120,000 trials of a separate model. They were out by 0.14 points on average, and by 0.8 at worst. In 8 choirs, a worse singer had the highest forecast. In choir 8, Asha shows +7.2 and Basil +7.1, though they're worth about +6.7 and +7.4.
+
+### What I tried
+
+Apart from the dice, it was all on the built page, in Chromium.
+
+- **About 4,100 random steps in pairs of tabs,** with mouse, keys and touch, at four sizes, with Back, Forward, reloads and look backs. No move was lost or made twice, every row scored rightly, no protected die was shaded, and no notes showed early. All 222 comparisons with a freshly loaded tab agreed.
+- **Midnight,** with a moved clock, in four time zones: a new year, a leap day, both changes of summer time, and a reload on the next day.
+- **Sound,** by measuring the output: it plays, the final chord doesn't clip, and Mute in another tab stops it. I didn't listen.
+- **Saving:** storage that's blocked, cleared under an open page, or full and then freed; a frozen tab; and killing the browser as little as 0.15 s after a yawn. Each killed yawn came back, within 0.25 s of the page's first frame. A yawn that a script made in that gap was dropped for the restored ones, but no player is that quick.
+- **The dice of 1,000 choirs in a row,** with all their rolls. They're fair, and show no link between turns, nearby seats or nearby choirs.
+- **Other settings:** a subfolder, plain HTTP, Arabic and German locales, high contrast, Caps Lock, and 19 window sizes.
+- **Stray presses:** a double press on Skip or on a dialog's button over the chosen singer, and a held Enter on "Sing the final chord now". None made a move.
+
+I didn't try another browser, a real phone or tablet, or a screen reader.
