@@ -1,6 +1,6 @@
 import test_tabs { BrowserTab, css, role, wait }
 import ./page_helpers {
-  count_in_seats, dice, has_left, narration, open_choir, open_choir_one, seat, start_yawn,
+  count_in_seats, dice, has_left, narration, open_choir, open_choir_one, score, seat, start_yawn,
 }
 
 with test_tabs
@@ -127,4 +127,38 @@ test "P does what a right-click would, whoever is chosen or protected" {
     by_mouse.right_click(seat(pointed))
     expect count_in_seats(by_key, ".peppermint") == count_in_seats(by_mouse, ".peppermint")
   }
+}
+
+test "the pointer can reach a singer during a yawn, and then P and Y act on them" {
+  set_time_limit(120s)
+  tab = open_choir_one()
+  start_yawn(tab, 7)
+  tab.hover(seat(12))
+  wait(5s)
+  expect score(tab) == "31"
+  tab.point_at(seat(12), 30.0, 40.0)
+  expect narration(tab) == "If Toby yawns…" and tab.texts(css(".outlook p b")) == ["−2.4"]
+  tab.press("p")
+  expect count_in_seats(tab, ".peppermint") == "00000 00000 00100 00000"
+  expect has_left(tab, "2 peppermints")
+  tab.press("p")
+  expect has_left(tab, "3 peppermints")
+  tab.press("y")
+  expect narration(tab) == "Toby yawns…"
+  wait(5s)
+  expect score(tab) == "25"
+}
+
+test "P protects the singer who has just yawned, but not while she's yawning, and Y leaves her be" {
+  set_time_limit(120s)
+  tab = open_choir_one()
+  start_yawn(tab, 7)
+  tab.press("p")
+  wait(5s)
+  if each(false, true) { tab.point_at(seat(7), 30.0, 40.0) }
+  tab.press("y")
+  expect narration(tab).starts_with("Alba rolled a 5")
+  expect has_left(tab, "5 yawns") and has_left(tab, "3 peppermints")
+  tab.press("p")
+  expect count_in_seats(tab, ".peppermint") == "00000 00100 00000 00000"
 }
