@@ -1,4 +1,6 @@
+import random
 import test_tabs { BrowserTab, css, role, wait }
+import ./cast
 import ./page_helpers {
   count_in_seats, dice, has_left, narration, open_choir, open_choir_one, score, seat, start_yawn,
 }
@@ -161,4 +163,74 @@ test "P protects the singer who has just yawned, but not while she's yawning, an
   expect has_left(tab, "5 yawns") and has_left(tab, "3 peppermints")
   tab.press("p")
   expect count_in_seats(tab, ".peppermint") == "00000 00100 00000 00000"
+}
+
+type Happening =
+  | arrive
+  | stir
+  | leave
+  | yawn_by_mouse
+  | yawn_by_key
+  | pause
+  | arrow
+  | escape
+  | rules
+  | new_choir
+  | resize
+
+// The browser's own answer, which owes nothing to the page's handlers.
+fn seat_under_pointer(tab: BrowserTab) -> Seat? {
+  if tab.count(css(".place:hover")) == 0 { return none }
+  id = tab.attribute(css(".place:hover"), "id") else panic("a singer has an id")
+  Seat(id.replace("seat-", "").to_int() else panic("the id has the seat"))
+}
+
+fn stir(tab: BrowserTab, edit rng: random.Rng) {
+  under = seat_under_pointer(tab) else return
+  tab.point_at(seat(under), 20.0 + 40.0 * rng.float(), 30.0 + 40.0 * rng.float())
+}
+
+fn bring_about(tab: BrowserTab, happening: Happening, edit rng: random.Rng) {
+  singer = seat([7, 12][rng.below(2)])
+  match happening {
+    :arrive => tab.hover(singer)
+    :stir => stir(tab, edit rng)
+    :leave => tab.hover(css("h1"))
+    :yawn_by_mouse => for _ in 0..2 { tab.click(singer) }
+    :yawn_by_key => for key in ["enter", "y"] { tab.press_in(singer, key) }
+    :pause => wait(10s)
+    :arrow => tab.press_in(singer, "left")
+    :escape => tab.press("escape")
+    :rules => for key in ["?", "escape"] { tab.press(key) }
+    :new_choir => tab.press_in("New choir", "enter")
+    :resize => tab.resize(1280, rng.between(620, 900))
+  }
+}
+
+test "whatever came before, the keys and the forecast go by where the pointer is" {
+  set_time_limit(120s)
+  var rng = random.new(each(0..12))
+  tab = open_with_pointer_on(7)
+  for _ in 0..6 {
+    tab.press_in("New choir", "enter")
+    story = List.filled_by(rng.between(1, 5), _ => Happening.all[rng.below(Happening.all.size)])
+    for happening in story { bring_about(tab, happening, edit rng) }
+    wait(15s)
+    under = seat_under_pointer(tab) else continue
+    if rng.chance(0.5) {
+      has_just_yawned = tab.texts(css("#seat-{under} .turn")) == ["1"]
+      expected = if has_just_yawned { narration(tab) } else { "If {cast.name(under)} yawns…" }
+      stir(tab, edit rng)
+      expect (story, narration(tab)) == (story, expected)
+    } else if tab.count(css(".place[aria-pressed=true]")) > 0 {
+      // P goes to the singer whose forecast shows, who may be the chosen one.
+      name = narration(tab).replace("If ", "").replace(" yawns…", "")
+      tab.press("p")
+      expect tab.name_of(css(".place:has(.peppermint)")).starts_with("{name},")
+      continue
+    }
+
+    tab.press("p")
+    expect (story, tab.count(css("#seat-{under} .peppermint"))) == (story, 1)
+  }
 }
