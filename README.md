@@ -102,7 +102,8 @@ These are **proved,** for every choir and every roll. They're about what the gam
 - You can sing the final chord early. If nobody has yawned, there's no replay.
 - A chain's length is how many dice it rerolled, counting every branch.
 - Each choir is played once in a browser. Moves are saved as they're made, so neither a reload nor a crash takes back a roll. The latest 200 concerts are kept, and a new choir is never one of those.
-- Y acts on the singer whose forecast is showing. P acts on the one under the pointer, or else the chosen one.
+- Moving the pointer on a singer shows their forecast. But if it only stirs on the singer who has just yawned, the trail stays in view.
+- Y acts on the singer whose forecast is showing. P acts on the one under the pointer, however the pointer got there. A chosen singer comes first for both, until the pointer moves on another.
 - A yawn, the final chord, a replay and a look back each scroll the stage into view. Another tab stops one only by changing the same concert.
 - The notes appear once the rows have been scored, as the replay begins.
 - A chain that's played in a look back stays on its last frame, with that yawn spent. Pointing at or choosing a singer brings back the dice from before it. Replay ends a look back.

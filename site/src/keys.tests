@@ -101,6 +101,11 @@ test "a pointer that stirs on the singer who has just yawned leaves the trail in
   wait(5s)
   tab.point_at(seat(15), 30.0, 40.0)
   expect tab.count(css(".hop")) == 2
+
+  // Coming back to him is more than a stir.
+  tab.hover("New choir")
+  tab.hover(seat(15))
+  expect narration(tab) == "If Bruno yawns…"
 }
 
 test "a second P takes back the peppermint that the first gave" {

@@ -14,8 +14,14 @@ import ./sound
 pub data Bookmark { conductor: Conductor, at: Int }
 
 pub var chosen: Seat? = none
-var hovered: Seat? = none
 pub var bookmark: Bookmark? = none
+
+// Where the pointer is, however it got there. Only the pointer's own events change this.
+var under_pointer: Seat? = none
+
+// The same singer, if the pointer has moved on them since the last choice or show. A pointer also
+// comes to a singer when a dialog closes or the page scrolls, and that isn't pointing.
+var hovered: Seat? = none
 
 // The line that's being looked back at. There are no notes while a move can still be made.
 pub live line: Line? = if @bookmark is some(place) { line_at(place) } else { none }
@@ -64,11 +70,21 @@ fn pointed_or_chosen() -> Seat? {
   if @at_rest.has_mint[pointed] { @spotlit else pointed } else { pointed }
 }
 
-pub fn hover(seat: Seat?) {
-  @hovered = if @can_choose { seat } else { none }
+pub fn pointer_enters(seat: Seat) { @under_pointer = seat }
+
+pub fn pointer_leaves() {
+  @under_pointer = none
+  @hovered = none
+}
+
+// `is_arriving` is true of the move that brings the pointer to the singer.
+pub fn pointer_moves(seat: Seat, is_arriving: Bool) {
+  has_just_yawned = show.playback?.turn_of(seat) == 1
+  if not @can_choose or (has_just_yawned and not is_arriving) { return }
+  @hovered = seat
 
   // A forecast is about the dice as they were before a recalled chain, so those have to come back.
-  if @is_looking_back and @hovered is not none { show.clear() }
+  if @is_looking_back { show.clear() }
 }
 
 task clear_stage_for_new_choir {
@@ -110,9 +126,11 @@ pub fn toggle_mint(seat: Seat) {
   sound.peppermint()
 }
 
-// The singer under the pointer comes first, protected or not, so that a second press undoes the
-// first.
-pub fn toggle_mint_by_key() { toggle_mint(@hovered else @chosen else return) }
+// The singer who's pointed at comes first, protected or not, so that a second press undoes the
+// first. A resting pointer counts only if nobody is chosen.
+pub fn toggle_mint_by_key() {
+  toggle_mint(@hovered else @chosen else @under_pointer else return)
+}
 
 pub fn mint_move(seat: Seat) -> Move {
   if concerts.current.choir.has_mint[seat] { :take_mint(seat) } else { :give_mint(seat) }

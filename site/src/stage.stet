@@ -74,9 +74,9 @@ view Place(seat: Seat) {
   live is_best = session.line?.judgment.best == :yawn(seat)
   live best_note = if @is_best { ", the best choice" } else { "" }
 
-  // A resting pointer also enters a singer when a dialog closes or the page scrolls. That mustn't
-  // take the keys from the chosen singer, so it counts as pointing only once it has moved.
-  var has_just_entered = false
+  // The move that brings the pointer here is to the point where it enters. If the page moved
+  // instead, its next move is to another.
+  var entered_at: (F64, F64)? = none
 
   <button
     id="seat-{seat}"
@@ -91,12 +91,17 @@ view Place(seat: Seat) {
     on.keydown={handle_key(event, seat)}
     on.click={session.press(seat)}
     on.contextmenu.prevent={session.toggle_mint(seat)}
-    on.pointerenter={@has_just_entered = not event.touch}
-    on.pointermove={
-      if @has_just_entered { session.hover(seat) }
-      @has_just_entered = false
+    on.pointerenter={
+      if event.touch { return }
+      @entered_at = (event.client_x, event.client_y)
+      session.pointer_enters(seat)
     }
-    on.pointerleave={session.hover(none)}
+    on.pointermove={
+      if event.touch { return }
+      session.pointer_moves(seat, @entered_at == (event.client_x, event.client_y))
+      @entered_at = none
+    }
+    on.pointerleave={if not event.touch { session.pointer_leaves() }}
   >
     <span class="shade" style.opacity={shade(@risk)}></span>
     <Singer seat={seat} face={@face} mood={mood(seat, @is_scoring)} is_scoring={@is_scoring}/>
