@@ -1,36 +1,11 @@
-import json
 import test_tabs { BrowserTab, becomes_true, css, wait }
-import ./diary { Diary }
 import ./game { ChoirNumber, Move }
 import ./page_helpers {
-  dice, end_early, expect_in_view, narration, open_choir, open_choir_one, open_saved_concert,
-  play_six_yawns, score, seat,
+  Played, dice, end_early, expect_in_view, narration, open_after, open_choir, open_choir_one,
+  open_saved_concert, play_six_yawns, score, seat, six_concerts,
 }
 
 with test_tabs
-
-type Played = (ChoirNumber, List<Move>)
-
-const six_concerts: List<Played> = [
-  (1, [:yawn(7), :yawn(4), :yawn(3), :yawn(13), :yawn(18), :yawn(0)]),
-  (87, [:yawn(18), :yawn(16), :yawn(16), :yawn(16), :yawn(16), :yawn(17)]),
-  (13, [:finish]),
-  (9, [:yawn(8), :yawn(4), :yawn(1), :yawn(6), :finish]),
-  (28, [:yawn(17), :yawn(1), :yawn(10), :yawn(2), :finish]),
-  (63, [:finish]),
-]
-
-// Opens choir 201, in a browser where these have been played in order.
-fn open_after(played: [Played]) -> BrowserTab {
-  var saved = Diary()
-  for (number, moves) in played {
-    for move in moves { expect saved.play(number, move) }
-  }
-
-  tab = open_choir(201)
-  tab.store(:unsent, "concerts", json.encode(saved))
-  tab
-}
 
 // Waits until the figures have filled in.
 fn open_list(tab: BrowserTab) {

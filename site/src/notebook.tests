@@ -1,7 +1,7 @@
 import test_tabs { BrowserTab, css, wait }
 import ./page_helpers {
-  end_early, narration, open_choir, open_choir_one, open_saved_concert, play_six_yawns, play_yawns,
-  seat,
+  end_early, narration, open_after, open_choir, open_choir_one, open_saved_concert, play_six_yawns,
+  play_yawns, seat, six_concerts,
 }
 
 with test_tabs
@@ -140,5 +140,17 @@ test "a button leads to the notes, and they fit any window" {
     expect 0.0 <= tab.bounding_box(css(".player h2")).y < 300.0
     expect not tab.overflows_horizontally(css("html"))
     expect not tab.overflows_horizontally(css(".data-table"))
+  }
+}
+
+test "on a sideways tablet, the points passed up show without scrolling" {
+  set_time_limit(120s)
+  tab = open_after(six_concerts, number: 28, has_touch: each(true, false))
+  for (width, height) in [(1180, 820), (1280, 800), (1366, 1024)] {
+    tab.resize(width, height)
+    tab.click("Go over both concerts")
+    expect tab.texts(css(".player td:last-child")) == ["5.0", "3.0", "3.1", "7.9", "0.0"]
+    expect tab.texts(css(".understudy td:last-child")) == ["0.0", "0.0", "0.0", "0.0", "0.0"]
+    expect not tab.overflows_horizontally(css("html, .data-table"))
   }
 }

@@ -1,6 +1,9 @@
+import json
 import test_tabs { BrowserTab, css, open_blank_tab, role, wait }
 import ./choir { Choir, Seat }
+import ./diary { Diary }
 import ./forecast { estimate }
+import ./game { ChoirNumber, Move }
 import ./helpers { choir_of }
 import ./words
 
@@ -16,10 +19,39 @@ import ./words
 pub fn open_choir_one() -> BrowserTab { open_choir(1) }
 
 // The sound is turned off, since a page that makes any has to be tested in Chromium, which is slow.
-pub fn open_choir(number: Int, browser: Str = "tab") -> BrowserTab {
+pub fn open_choir(number: Int, browser: Str = "tab", has_touch: Bool = false) -> BrowserTab {
   tab = open_blank_tab(browser: browser)
+  if has_touch { tab.add_touch_screen() }
   tab.store(:local, "muted", "true")
   tab.visit("/?choir={number}")
+  tab
+}
+
+pub type Played = (ChoirNumber, List<Move>)
+
+pub const six_concerts: List<Played> = [
+  (1, [:yawn(7), :yawn(4), :yawn(3), :yawn(13), :yawn(18), :yawn(0)]),
+  (87, [:yawn(18), :yawn(16), :yawn(16), :yawn(16), :yawn(16), :yawn(17)]),
+  (13, [:finish]),
+  (9, [:yawn(8), :yawn(4), :yawn(1), :yawn(6), :finish]),
+  (28, [:yawn(17), :yawn(1), :yawn(10), :yawn(2), :finish]),
+  (63, [:finish]),
+]
+
+// What's saved once these have been played in order.
+pub fn diary_text(played: [Played]) -> Text {
+  var saved = Diary()
+  for (number, moves) in played {
+    for move in moves { expect saved.play(number, move) }
+  }
+
+  json.encode(saved)
+}
+
+// Opens a choir, in a browser where these have been played in order.
+pub fn open_after(played: [Played], number: Int = 201, has_touch: Bool = false) -> BrowserTab {
+  tab = open_choir(number, has_touch: has_touch)
+  tab.store(:unsent, "concerts", diary_text(played))
   tab
 }
 
