@@ -20,7 +20,7 @@
 
 hgroup { display: flex; flex-flow: row wrap; align-items: baseline; justify-content: space-between; gap: 0 12px }
 hgroup p { margin: 0; color: var(--muted-foreground); font-size: 0.85rem }
-.row-link { color: var(--drowsy); font-weight: 700 }
+.row-link { color: var(--drowsy); font-weight: 700; text-align: start; white-space: normal }
 h2 { margin: 0; font: 1.3rem var(--font-heading) }
 .player h2 { color: var(--gold) }
 small { display: block; color: var(--muted-foreground); font-size: 0.8rem; font-weight: 400 }
@@ -32,6 +32,12 @@ dd { margin: 0; font-size: 1.1rem; font-weight: 700; font-variant-numeric: tabul
 .notes :global(tr) { --row-background: var(--panel) }
 .notes :global(tr:has(.row-link:hover, [aria-current="true"])) { --row-background: var(--secondary) }
 .notes :global(th) { background: var(--panel) }
+
+/* Two tables may be side by side, so the figures keep close, and the choice has whatever is left. */
+@media (width >= 48rem) {
+  .notes :global(:is(th, td)) { min-width: 0; padding-inline: 12px 0 }
+  .notes :global(:is(th, td):first-child) { padding-inline: 0 }
+}
 
 /* On a phone each line is a card, and its five figures go side by side to keep it short. */
 @media (width < 48rem) {
