@@ -1,0 +1,92 @@
+#!/usr/bin/env python3
+"""Lists concerts in a real Chromium, after the page's server has stopped answering.
+
+A page test can't do this, since its workers are only simulated, and load no script.
+"""
+import contextlib, functools, http.server, json, os, sys, tempfile, threading, time
+
+sys.dont_write_bytecode = True
+from crash import begin, doomed_browser, wait_until_open
+
+
+def yawns(*seats):
+    return [{"yawn": seat} for seat in seats]
+
+
+SIX = {
+    63: ["finish"],
+    28: yawns(17, 1, 10, 2) + ["finish"],
+    9: yawns(8, 4, 1, 6) + ["finish"],
+    13: ["finish"],
+    87: yawns(18, 16, 16, 16, 16, 17),
+    1: yawns(7, 4, 3, 13, 18, 0),
+}
+SIX_FIGURES = "26 13 +13, 105 100 +5, 52 58 −6, 27 27 ±0, 31 79 −48, 23 59 −36"
+SIX_COUNTS = "You’re ahead in 2, behind in 3 and level in 1."
+
+FULL = {number: ["finish"] for number in range(200, 0, -1)}
+FULL_COUNTS = "You’re ahead in 7, behind in 187 and level in 6."
+
+OPEN = """document.querySelector('[aria-label="Your concerts"]').click()"""
+CLOSE = "document.querySelector('.history footer button').click()"
+COUNTS = "document.querySelector('.counts')?.textContent"
+FIGURES = """[...document.querySelectorAll('.history tr:has(a)')]
+    .map(row => [...row.cells].slice(3).map(cell => cell.textContent).join(' ')).join(', ')"""
+
+
+class Files(http.server.SimpleHTTPRequestHandler):
+    """Holds each request that comes during a stall, even after the server has recovered."""
+
+    def do_GET(self):
+        if self.server.is_stalled:
+            threading.Event().wait()
+        super().do_GET()
+
+
+@contextlib.contextmanager
+def stalled_page(concerts):
+    """Loads the page with these concerts saved, stalls its server, and gives both."""
+    diary = json.dumps({"entries": [{"number": n, "moves": m} for n, m in concerts.items()]})
+    files = functools.partial(Files, directory=os.environ["SITE"])
+    server = http.server.ThreadingHTTPServer(("127.0.0.1", 0), files)
+    server.is_stalled = False
+    threading.Thread(target=server.serve_forever, daemon=True).start()
+
+    with tempfile.TemporaryDirectory(ignore_cleanup_errors=True) as profile:
+        with doomed_browser(profile, f"http://127.0.0.1:{server.server_port}/?choir=500") as run:
+            wait_until_open(run)
+            run(f"localStorage.concerts = '{diary}'; document.body.remove(); location.reload()")
+            wait_until_open(run)
+            server.is_stalled = True
+            yield run, server
+
+
+def expect_counts(run, expected, seconds):
+    deadline = time.monotonic() + seconds
+    while (found := run(COUNTS)) != expected:
+        assert time.monotonic() < deadline, f"After {seconds} s, the list says: {found}"
+        time.sleep(0.1)
+
+
+def list_six_concerts():
+    with stalled_page(SIX) as (run, _):
+        run(OPEN)
+        expect_counts(run, SIX_COUNTS, 10)
+        assert run(FIGURES) == SIX_FIGURES, run(FIGURES)
+
+
+def list_full_diary(recovers):
+    with stalled_page(FULL) as (run, server):
+        run(OPEN)
+        if recovers:
+            time.sleep(3)
+            server.is_stalled = False
+            run(CLOSE)
+            run(OPEN)
+        expect_counts(run, FULL_COUNTS, 17 if recovers else 20)
+
+
+begin()
+list_six_concerts()
+list_full_diary(recovers=False)
+list_full_diary(recovers=True)
