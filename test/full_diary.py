@@ -46,6 +46,7 @@ def list_concerts(is_offline):
             assert len(waiting) >= 10, f"The page froze, and drew only {waiting}"
 
 
-begin()
-list_concerts(is_offline=False)
-list_concerts(is_offline=True)
+if __name__ == "__main__":
+    begin()
+    list_concerts(is_offline=False)
+    list_concerts(is_offline=True)

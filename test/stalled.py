@@ -3,10 +3,11 @@
 
 A page test can't do this, since its workers are only simulated, and load no script.
 """
-import contextlib, functools, http.server, json, os, sys, tempfile, threading, time
+import contextlib, functools, http.server, itertools, json, os, sys, tempfile, threading, time
 
 sys.dont_write_bytecode = True
 from crash import begin, doomed_browser, wait_until_open
+from full_diary import WATCH
 
 
 def yawns(*seats):
@@ -38,18 +39,24 @@ class Files(http.server.SimpleHTTPRequestHandler):
     """Holds each request that comes during a stall, even after the server has recovered."""
 
     def do_GET(self):
-        if self.server.is_stalled:
-            threading.Event().wait()
+        if self.server.stall == "before its answer":
+            self.server.answers_late.wait()
         super().do_GET()
+
+    def copyfile(self, file, reply):
+        reply.write(file.read(100))
+        if self.server.stall == "partway through":
+            self.server.answers_late.wait()
+        super().copyfile(file, reply)
 
 
 @contextlib.contextmanager
-def stalled_page(concerts):
+def stalled_page(concerts, stall="before its answer"):
     """Loads the page with these concerts saved, stalls its server, and gives both."""
     diary = json.dumps({"entries": [{"number": n, "moves": m} for n, m in concerts.items()]})
     files = functools.partial(Files, directory=os.environ["SITE"])
     server = http.server.ThreadingHTTPServer(("127.0.0.1", 0), files)
-    server.is_stalled = False
+    server.stall, server.answers_late = None, threading.Event()
     threading.Thread(target=server.serve_forever, daemon=True).start()
 
     with tempfile.TemporaryDirectory(ignore_cleanup_errors=True) as profile:
@@ -57,7 +64,7 @@ def stalled_page(concerts):
             wait_until_open(run)
             run(f"localStorage.concerts = '{diary}'; document.body.remove(); location.reload()")
             wait_until_open(run)
-            server.is_stalled = True
+            server.stall = stall
             yield run, server
 
 
@@ -80,13 +87,36 @@ def list_full_diary(recovers):
         run(OPEN)
         if recovers:
             time.sleep(3)
-            server.is_stalled = False
+            server.stall = None
             run(CLOSE)
             run(OPEN)
         expect_counts(run, FULL_COUNTS, 17 if recovers else 20)
+
+
+def answer_late(stall, while_filling_in):
+    """However a stall begins and ends, the page goes on drawing, and never counts backward."""
+    with stalled_page(FULL, stall) as (run, server):
+        run(WATCH)
+        if while_filling_in:
+            while run(COUNTS).endswith(" 200 to go"):
+                time.sleep(0.05)
+            server.answers_late.set()
+
+        expect_counts(run, FULL_COUNTS, 20)
+        figures = run(FIGURES)
+        server.answers_late.set()
+        time.sleep(1)
+        assert run(FIGURES) == figures
+
+        *waiting, counts = [text for text, _ in itertools.groupby(run("seen.join('|')").split("|"))]
+        to_go = [int(text.split()[-3]) for text in waiting]
+        assert counts == FULL_COUNTS and to_go == sorted(to_go, reverse=True), (to_go, counts)
+        assert len(to_go) >= 10, f"The page froze, and drew only {to_go}"
 
 
 begin()
 list_six_concerts()
 list_full_diary(recovers=False)
 list_full_diary(recovers=True)
+answer_late("before its answer", while_filling_in=True)
+answer_late("partway through", while_filling_in=False)

@@ -39,6 +39,9 @@ claim never uses Storage.set except [concerts.play, sound.toggle]
 claim never uses random.new except [game.real_rolls]
 claim never uses random.stream except [game.real_rolls]
 
+// The server may never answer, so the page makes no request of its own.
+claim never uses network
+
 var shows_help = false
 var shows_history = false
 var listener = shortcuts.Listener()
