@@ -37,7 +37,7 @@ Press a line to **look back** at the page as it stood then. You can see any unpr
 - **The best choice looks one yawn ahead, and doesn't judge where peppermints went.**
 - **Friends share the rolls.** They follow from the choir's number, so anyone can learn them in a private window, or from the code, and then play a perfect concert.
 - **The latest 200 concerts are kept.** One that's forgotten, even unfinished, can be played afresh with its rolls known. So can one whose moves couldn't be saved because storage was full, which the page does report.
-- **The understudy's scores aren't saved.** The list works them out again after a reload, in a worker, or on the page itself if it's offline. For 200 concerts that took about two seconds on a desktop, or four without the worker.
+- **The understudy's scores aren't saved.** The list works them out again after a reload, in a worker. If the worker can't be loaded, or takes two seconds to answer, the page does the work itself until the next reload. For 200 concerts that took about two seconds on a desktop, or four without the worker.
 - **A damaged diary is left out.** If one saved move can't be read, the page leaves out the whole diary and says nothing. The page itself never writes such a move.
 - **A reload after midnight opens the new day's choir,** at the plain address. An unfinished concert is still in "Your concerts".
 - **A note that has begun may finish,** even after Mute or Skip. The final chord rings on for up to 2.6 seconds.

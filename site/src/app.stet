@@ -2,6 +2,7 @@
 import icons { Icon }
 import random
 import site
+import worker
 import widgets/dialog
 import widgets/shortcuts
 import widgets/toasts
@@ -39,8 +40,10 @@ claim never uses Storage.set except [concerts.play, sound.toggle]
 claim never uses random.new except [game.real_rolls]
 claim never uses random.stream except [game.real_rolls]
 
-// The server may never answer, so the page makes no request of its own.
+// The server may never answer. So the page makes no request of its own, and only one function,
+// which gives up in time, waits for a worker's script.
 claim never uses network
+claim never uses worker.Workers except [concerts.score_from_worker]
 
 var shows_help = false
 var shows_history = false

@@ -66,10 +66,33 @@ pub fn known_rival_score(concert: Game) -> Int? { @rival_scores.beside(concert) 
 pub fn work_out_rival_score(concert: Game) {
   if not concert.is_over() or known_rival_score(concert) is not none { return }
 
-  // A worker's script can't be loaded offline. The page then does the work itself.
-  found =
-    await worker.run(() => understudy.score_beside(concert)) else understudy.score_beside(concert)
+  found = await score_from_worker(concert) else await score_on_this_thread(concert)
   if found is some(score) { @rival_scores.add(score) }
+}
+
+// A worker's script comes from the server, which may be out of reach or never answer. Once a worker
+// has let the page down, it isn't asked again, so a long list waits only once.
+const worker_patience = 2s
+var has_worker_failed = false
+
+fn score_from_worker(concert: Game) -> understudy.Score? {
+  if @has_worker_failed { return none }
+  found = await race(
+    () => await worker.run(() => understudy.score_beside(concert)) else none,
+    () => {
+      await sleep(worker_patience)
+      none
+    },
+  )
+
+  if found is none { @has_worker_failed = true }
+  found
+}
+
+fn score_on_this_thread(concert: Game) -> understudy.Score? {
+  // This lets the browser draw and take input between one concert and the next.
+  await sleep(1ms)
+  understudy.score_beside(concert)
 }
 
 fn local_date() -> time.Date { time.date(Clock.now() + 1m * Window.utc_offset_minutes()) }
