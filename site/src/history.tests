@@ -1,8 +1,8 @@
 import test_tabs { BrowserTab, becomes_true, css, wait }
 import ./game { ChoirNumber, Move }
 import ./page_helpers {
-  Played, dice, end_early, expect_in_view, narration, open_after, open_choir, open_choir_one,
-  open_saved_concert, play_six_yawns, score, seat, six_concerts,
+  Played, diary_text, dice, tells_of_damage, end_early, expect_in_view, narration, open_after,
+  open_choir, open_choir_one, open_saved_concert, play_six_yawns, score, seat, six_concerts,
 }
 
 with test_tabs
@@ -208,4 +208,43 @@ test "on a phone, a long list can be sorted and scrolled to its end" {
   wait(1s)
   expect choirs(tab).ends_with(" 168")
   expect_in_view(tab, [`tr:has([href="?choir=168"])`], 640)
+}
+
+fn open_with_text(saved: Str?) -> BrowserTab {
+  tab = open_choir(500)
+  tab.store(:unsent, "concerts", saved)
+  tab.reload()
+  tab
+}
+
+test "one damaged move leaves out only its own concert, and the page says so until the next move" {
+  set_time_limit(120s)
+  tab = open_with_text(diary_text(six_concerts).replace(`"yawn":7`, `"yawn":20`))
+  expect tells_of_damage(tab)
+  open_list(tab)
+  expect choirs(tab) == "63 28 9 13 87"
+  expect counts(tab) == "You’re ahead in 2, behind in 2 and level in 1."
+  tab.visit("/?choir=28")
+  expect score(tab) == "105" and tab.count(css(".program")) == 1 and tells_of_damage(tab)
+  tab.visit("/?choir=500")
+  tab.right_click(seat(7))
+  tab.reload()
+  expect not tells_of_damage(tab)
+  open_list(tab)
+  expect choirs(tab) == "500 63 28 9 13 87"
+}
+
+test "if the saved text is cut in half, the page says so, and starts afresh" {
+  set_time_limit(120s)
+  whole = diary_text(six_concerts)
+  expect not tells_of_damage(open_with_text(none)) and not tells_of_damage(open_with_text(whole))
+  tab = open_with_text(whole.first_bytes(whole.size / 2))
+  expect tells_of_damage(tab)
+  open_list(tab)
+  expect rows(tab).is_empty()
+  tab.click("Close")
+  tab.right_click(seat(7))
+  tab.reload()
+  open_list(tab)
+  expect choirs(tab) == "500" and not tells_of_damage(tab)
 }

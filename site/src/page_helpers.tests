@@ -83,6 +83,10 @@ pub fn score(tab: BrowserTab) -> Text { tab.texts(css(".score")).join(" ") }
 
 pub fn narration(tab: BrowserTab) -> Text { tab.texts(css(".narration")).join(" ") }
 
+pub fn tells_of_damage(tab: BrowserTab) -> Bool {
+  tab.texts(role(:alert)).any(text => text.contains("Something saved couldn’t be read"))
+}
+
 pub fn has_left(tab: BrowserTab, amount: Str) -> Bool {
   tab.is_visible(role(:img, "{amount} left"))
 }
