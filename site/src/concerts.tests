@@ -1,8 +1,10 @@
 import json
-import test_tabs { BrowserTab, becomes_true, css, open_blank_tab, open_tab, role, wait }
+import test_tabs {
+  BrowserTab, TabStorageArea, becomes_true, css, open_blank_tab, open_tab, role, wait,
+}
 import ./page_helpers {
-  count_in_seats, dice, end_early, has_left, narration, open_choir, open_choir_one, play_six_yawns,
-  seat, start_yawn,
+  Played, count_in_seats, diary_text, six_concerts, tells_of_damage, dice, end_early, has_left,
+  narration, open_choir, open_choir_one, play_six_yawns, seat, start_yawn,
 }
 
 with test_tabs
@@ -203,4 +205,97 @@ test "concerts that an earlier version saved are carried on" {
   expect dice(tab) == "54435 11364 62154 61311" and has_left(tab, "4 yawns")
   tab.visit("/?choir=2")
   expect tab.count(css(".program")) == 1 and tab.stored(:local, "concerts") == old_text
+}
+
+// What may take the place of choir N's concert. Some begin with a move that can be read.
+table Damage    | text: Str {
+  high_seat     | `{"number":N,"moves":[{"yawn":3},{"yawn":20}]}`
+  low_seat      | `{"number":N,"moves":[{"give_mint":-1},"finish"]}`
+  unknown_move  | `{"number":N,"moves":[{"yawn":3},"sneeze"]}`
+  null_move     | `{"number":N,"moves":[null]}`
+  no_moves      | `{"number":N}`
+  no_number     | `{"moves":["finish"]}`
+  quoted_number | `{"number":"N","moves":["finish"]}`
+  huge_number   | `{"number":N00000000000000000000,"moves":["finish"]}`
+  not_a_concert | `[N]`
+  nothing       | `null`
+}
+
+// The six concerts' text with some of them damaged, and the concerts that are left.
+fn damaged(damages: [Damage?; 6]) -> (Text, List<Played>) {
+  var entries = List<Text>(), left = List<Played>()
+  for at, (number, moves) in six_concerts {
+    if damages[at] is some(damage) {
+      entries.push(damage.text.replace("N", "{number}"))
+    } else {
+      entries.push(`{"number":` + "{number}" + `,"moves":` + json.encode(moves) + "}")
+      left.push((number, moves))
+    }
+  }
+
+  (`{"entries":[` + entries.reversed().join(",") + "]}", left)
+}
+
+fn is_in_storage(tab: BrowserTab, text: Str) -> Bool {
+  areas: List<TabStorageArea> = [:local, :unsent]
+  areas.any(area => tab.stored_keys(area).any(key => tab.stored(area, key) == text))
+}
+
+// The first move has to add its concert to those that are `left`, and lose nothing that was saved.
+fn expect_to_carry_on(tab: BrowserTab, saved: Str, left: List<Played>) {
+  expect tells_of_damage(tab) == (left.size < 6)
+  tab.right_click(seat(7))
+  expect tab.stored(:unsent, "concerts") == diary_text(left + [(500, [:give_mint(7)])])
+  expect not tells_of_damage(tab) and (left.size == 6 or is_in_storage(tab, saved))
+}
+
+// An earlier version's diary is in `:local`.
+test "whichever concerts are damaged, and however, the others are kept as they were" (
+  damages: [Damage?; 6],
+  is_from_earlier_version: Bool,
+  is_reloaded: Bool,
+) {
+  set_time_limit(120s)
+  (text, left) = damaged(damages)
+  tab = open_choir(500)
+  tab.store(if is_from_earlier_version { :local } else { :unsent }, "concerts", text)
+  if is_reloaded { tab.reload() }
+  expect_to_carry_on(tab, text, left)
+}
+
+test "text that isn't a diary at all is reported too" {
+  text = each("", "null", "[]", `{"entries":7}`, `{"entrees":[]}`, `{"entries":[{"number":1,"mo`)
+  tab = open_choir(500)
+  tab.store(each(TabStorageArea.local, TabStorageArea.unsent), "concerts", text)
+  tab.reload()
+  expect_to_carry_on(tab, text, [])
+}
+
+test "a move that's refused, or can't be saved, leaves the damaged text and the message" {
+  (text, _) = damaged([:high_seat, none, none, none, none, none])
+  area = each(TabStorageArea.local, TabStorageArea.unsent)
+  tab = open_choir(13)
+  tab.store(area, "concerts", text)
+  tab.right_click(seat(7))
+  tab.visit("/?choir=500")
+  tab.set_storage_full(true)
+  tab.right_click(seat(7))
+  expect has_left(tab, "2 peppermints")
+  expect tells_of_damage(tab) and tab.stored(area, "concerts") == text
+}
+
+test "a tab that hasn't heard of the damage keeps the other concerts too" {
+  (text, left) = damaged([none, none, :unknown_move, none, none, none])
+  tab = open_choir(500)
+  tab.store(:unsent, "concerts", text, is_heard: false)
+  tab.right_click(seat(7))
+  expect tab.stored(:unsent, "concerts") == diary_text(left + [(500, [:give_mint(7)])])
+}
+
+test "damage to an earlier version's diary doesn't matter once there's a newer one" {
+  tab = open_choir(500)
+  tab.store(:local, "concerts", "[nonsense")
+  tab.store(:unsent, "concerts", diary_text(six_concerts))
+  tab.reload()
+  expect_to_carry_on(tab, diary_text(six_concerts), six_concerts)
 }
