@@ -38,7 +38,7 @@ Press a line to **look back** at the page as it stood then. You can see any unpr
 - **Friends share the rolls.** They follow from the choir's number, so anyone can learn them in a private window, or from the code, and then play a perfect concert.
 - **The latest 200 concerts are kept.** One that's forgotten, even unfinished, can be played afresh with its rolls known. So can one whose moves couldn't be saved because storage was full, which the page does report.
 - **The understudy's scores aren't saved.** The list works them out again after a reload, in a worker. If the worker can't be loaded, or takes two seconds to answer, the page does the work itself until the next reload. For 200 concerts that took about two seconds on a desktop, or four without the worker.
-- **A damaged diary is left out.** If one saved move can't be read, the page leaves out the whole diary and says nothing. The page itself never writes such a move.
+- **A damaged concert is left out, so its choir can be played again,** with its rolls known. The other concerts are kept in their order, unless the saved text can't be read at all, as when it's cut short, and then the page starts afresh. Either way it says so until a later move has been saved, and the latest damaged text stays in storage. Damage that still reads as a concert isn't noticed. The page itself never writes any.
 - **A reload after midnight opens the new day's choir,** at the plain address. An unfinished concert is still in "Your concerts".
 - **A note that has begun may finish,** even after Mute or Skip. The final chord rings on for up to 2.6 seconds.
 
@@ -91,7 +91,7 @@ These are **proved,** for every choir and every roll. They're about what the gam
 - The dice: that they're fair, that a choir's number keeps its rolls from one version to the next, and how close the trials come to the true odds.
 - The notes: that they round as the podium does (for every possible average), the points passed up, which peppermints a line calls new, and looking back.
 - Your record: how well the understudy plays, that the verdict's words match the list's lead, the list's order, and that its figures fill in while it stays usable (test/full_diary.py uses a real worker).
-- Saving in the browser, for which test/crash.py kills a real one.
+- Saving in the browser, for which test/crash.py kills a real one, and that a damaged concert costs no other.
 - Sound: the pitches, and that every sound plays without an error. Nobody has listened to it.
 
 ## Where the brief was silent

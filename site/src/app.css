@@ -46,7 +46,7 @@ main { display: grid; grid-template-columns: minmax(0, 1fr) 406px; align-items: 
   main { display: contents }
   main > :global(.stage) { grid-area: 1 / 1 / 4; align-self: start; margin-top: 16px }
   main > :global(.notebook) { margin-top: 14px }
-  header, .alert, .wings { grid-column: 2 }
+  header, .alerts, .wings { grid-column: 2 }
   .wings { grid-row: 3; display: flex; gap: 6px }
 
   header { padding: 2px 0 }

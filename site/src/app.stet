@@ -32,6 +32,7 @@ claim never uses game.Game.play except [game.replay, understudy.conduct]
 // Nor is a move tried out in a copy of the diary.
 claim never uses diary.Diary.play except [concerts.play]
 claim never uses game.replay except [diary.Diary.concert]
+claim never uses diary.from_text except [concerts.saved, concerts.old_diary]
 
 // The saved diary changes only by a move, so none can be played and then undone.
 claim never uses Storage.set except [concerts.play, sound.toggle]
@@ -59,9 +60,16 @@ view Page() {
     }
   >
     <Header/>
-    if concerts.is_address_wrong {
-      <p class="alert" role="alert">"There’s no choir with that number, so here is tonight’s."</p>
-    }
+    <div class="alerts">
+      if concerts.is_address_wrong {
+        <p class="alert" role="alert">"There’s no choir with that number, so here is tonight’s."</p>
+      }
+      if concerts.is_damaged {
+        <p class="alert" role="alert">
+          "Something saved couldn’t be read, and has been left out of your concerts."
+        </p>
+      }
+    </div>
     <main>
       <Stage/>
       <Wings/>

@@ -271,25 +271,48 @@ test "text that isn't a diary at all is reported too" {
   expect_to_carry_on(tab, text, [])
 }
 
-test "a move that's refused, or can't be saved, leaves the damaged text and the message" {
-  (text, _) = damaged([:high_seat, none, none, none, none, none])
-  area = each(TabStorageArea.local, TabStorageArea.unsent)
-  tab = open_choir(13)
-  tab.store(area, "concerts", text)
-  tab.right_click(seat(7))
-  tab.visit("/?choir=500")
-  tab.set_storage_full(true)
+test "a move that's refused leaves the damaged text and the message" {
+  text = `{"entries":[null,{"number":500,"moves":[{"give_mint":7},{"yawn":0}]}]}`
+  tab = open_choir(500)
+  tab.store(:unsent, "concerts", text)
   tab.right_click(seat(7))
   expect has_left(tab, "2 peppermints")
-  expect tells_of_damage(tab) and tab.stored(area, "concerts") == text
+  expect tells_of_damage(tab) and tab.stored(:unsent, "concerts") == text
 }
 
-test "a tab that hasn't heard of the damage keeps the other concerts too" {
+test "moves that can't be saved leave the damaged text and the message, until one can be" {
+  text = each(damaged([:high_seat, none, none, none, none, none]).0, "[nonsense")
+  area = each(TabStorageArea.local, TabStorageArea.unsent)
+  tab = open_choir(500)
+  tab.store(area, "concerts", text)
+  tab.set_storage_full(true)
+  for number in 0..4 { tab.right_click(seat(number)) }
+  expect count_in_seats(tab, ".peppermint") == "11100 00000 00000 00000"
+  expect tells_of_damage(tab) and tab.stored(area, "concerts") == text
+  tab.set_storage_full(false)
+  start_yawn(tab, 7)
+  expect narration(tab) == "Alba yawns…" and not tells_of_damage(tab) and is_in_storage(tab, text)
+  tab.reload()
+  expect has_left(tab, "5 yawns") and has_left(tab, "0 peppermints") and not tells_of_damage(tab)
+}
+
+test "a tab that was open before the damage keeps the other concerts too, even if it hasn't heard" {
   (text, left) = damaged([none, none, :unknown_move, none, none, none])
   tab = open_choir(500)
-  tab.store(:unsent, "concerts", text, is_heard: false)
+  if each(false, true) { tab.right_click(seat(3)) }
+  tab.store(:unsent, "concerts", text, is_heard: each(false, true))
   tab.right_click(seat(7))
   expect tab.stored(:unsent, "concerts") == diary_text(left + [(500, [:give_mint(7)])])
+  expect is_in_storage(tab, text)
+}
+
+test "a concert that's damaged while it's open can be played again, with the same move" {
+  tab = open_choir(500)
+  tab.right_click(seat(7))
+  text = `{"entries":[{"number":500,"moves":[{"give_mint":70}]}]}`
+  tab.store(:unsent, "concerts", text)
+  expect has_left(tab, "3 peppermints")
+  expect_to_carry_on(tab, text, [])
 }
 
 test "damage to an earlier version's diary doesn't matter once there's a newer one" {
@@ -298,4 +321,15 @@ test "damage to an earlier version's diary doesn't matter once there's a newer o
   tab.store(:unsent, "concerts", diary_text(six_concerts))
   tab.reload()
   expect_to_carry_on(tab, diary_text(six_concerts), six_concerts)
+}
+
+test "damage that comes while a yawn is playing stops it only if it's to that concert" {
+  is_to_this_one = each(true, false)
+  tab = open_choir_one()
+  tab.store(:unsent, "concerts", `{"entries":[null]}`)
+  start_yawn(tab, 15)
+  entries = if is_to_this_one { "null" } else { `{"number":1,"moves":[{"yawn":15}]},null` }
+  tab.store(:unsent, "concerts", `{"entries":[` + entries + "]}")
+  expect narration(tab)
+    == if is_to_this_one { "Choose a singer to reroll." } else { "Bruno yawns…" }
 }

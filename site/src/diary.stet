@@ -11,10 +11,28 @@ pub Entry is Json
 
 // The concert that was played most recently comes first. The entries are private, since whoever can
 // make up a list of moves can see the rolls that it leads to.
-pub type Diary { entries: List<Entry> = [] }
+pub type Diary {
+  entries: List<Entry> = [],
+  // The saved text, if a concert in it couldn't be read. It stays here until there's another copy.
+  pub damaged_text: Text? = none,
+}
+
 pub Diary is Json
 
 pub fn Diary.new() -> Diary { Diary {} }
+
+// A diary whose concerts have yet to be read, so that damage to one can't spoil another.
+data Pages { entries: List<json.RawJson> }
+Pages is Json
+
+// Leaves out the whole of any concert that can't be read. It's none if the text isn't a diary.
+pub fn from_text(text: Str) -> Diary? {
+  pages = try json.try_decode<Pages>(text)
+  json.try_decode<Diary>(text) else Diary {
+    entries: pages.entries.filter_map(page => json.try_decode<Entry>(page.text())),
+    damaged_text: text,
+  }
+}
 
 pub fn Diary.numbers(self) -> List<ChoirNumber> { @entries.map(entry => entry.number) }
 
