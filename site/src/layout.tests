@@ -1,23 +1,24 @@
 // From 320 pixels wide up, with touch or a mouse, nothing has to be scrolled sideways.
-import test_tabs { BrowserTab, css }
-import ./page_helpers { end_early, open_after, open_choir, seat, six_concerts }
+import test_tabs { BrowserTab, becomes_true, css, wait }
+import ./game { Move }
+import ./page_helpers { end_early, open_after, open_choir, seat, six_concerts, start_yawn }
 
 with test_tabs
 
 // The height decides which layout there is, and how wide it may grow. The page is narrowest at 305,
 // which is what a scroll bar leaves of 320, and then wherever a new layout begins.
-fn windows() -> List<(Int, Int)> {
+fn windows(wide_step: Int) -> List<(Int, Int)> {
   var all = List<(Int, Int)>()
   for width in [305, 320, 360, 559, 560, 767, 768, 880] {
     for height in [320, 600] { all.push((width, height)) }
   }
 
-  for width in 880..=1500 by 31 { all.push((width, 1024)) }
+  for width in 880..=1500 by wide_step { all.push((width, 1024)) }
   all
 }
 
-fn expect_to_fit(tab: BrowserTab, selectors: Str) {
-  too_narrow = windows().filter(((width, height)) => {
+fn expect_to_fit(tab: BrowserTab, selectors: Str, wide_step: Int = 300) {
+  too_narrow = windows(wide_step).filter(((width, height)) => {
     tab.resize(width, height)
     tab.overflows_horizontally(css(selectors))
   })
@@ -32,7 +33,75 @@ test "every figure of the notes shows, in any window" {
   number = each(1, 28, 87)
   tab = open_after(six_concerts, number: number, has_touch: each(true, false))
   expect tab.count(css(".notes .data-table")) == 2
-  expect_to_fit(tab, ".notebook, .notes, .notes .data-table, .notes :is(tr, td, dl)")
+  expect_to_fit(tab, ".notebook, .notes, .notes .data-table, .notes :is(tr, td, dl)", wide_step: 31)
+}
+
+type Sight =
+  | deal
+  | forecast
+  | mint_given
+  | mint_eaten
+  | no_mints_left
+  | high_score
+  | yawn
+  | question
+  | scoring
+  | replay
+  | review
+  | look_back
+  | rules
+  | record
+  | alerts
+
+// Amara has the widest name, and choir 28 ends with a score of three digits.
+fn open_at(sight: Sight, has_touch: Bool) -> BrowserTab {
+  moves: List<Move> = match sight {
+    :mint_given => [:give_mint(6)]
+    :mint_eaten => [:give_mint(6), :yawn(0)]
+    :no_mints_left => [:give_mint(0), :give_mint(1), :give_mint(2)]
+    :high_score | :scoring | :replay => [:yawn(17), :yawn(1), :yawn(10), :yawn(2)]
+    :review | :look_back => [:yawn(17), :yawn(1), :yawn(10), :yawn(2), :finish]
+    else => []
+  }
+
+  tab = open_after(
+    [(99_999_999, [:yawn(0)]), (1, [:finish]), (28, moves)],
+    number: 28,
+    has_touch: has_touch,
+  )
+  match sight {
+    :deal | :review => {}
+    :forecast | :mint_given | :mint_eaten | :no_mints_left | :high_score => tab.click(seat(6))
+    :yawn => start_yawn(tab, 6)
+    :question => tab.click("Sing the final chord now")
+    :scoring => end_early(tab)
+    :replay => {
+      end_early(tab)
+      expect becomes_true(10s, () => tab.count(css(".banner")) == 1)
+    }
+    :look_back => tab.click("4. Selma")
+    :rules => tab.click("How to play")
+    :record => {
+      tab.click("Your concerts")
+      wait(1s)
+    }
+    :alerts => {
+      tab.store(:unsent, "concerts", "[nonsense")
+      tab.visit("/?choir=banana")
+    }
+  }
+
+  tab
+}
+
+// The singers may overhang their places, and a table's sort arrow its heading.
+test "at every point in a concert, all that's on the page fits any window" {
+  set_time_limit(120s)
+  tab = open_at(each(Sight.all), each(true, false))
+  expect_to_fit(
+    tab,
+    "html, header, dialog, .alert, .data-table, .plaque, .wings *, footer, footer *",
+  )
 }
 
 fn expect_whole_on_a_phone(tab: BrowserTab, buttons: [Str]) {
