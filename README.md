@@ -2,7 +2,7 @@
 
 A reroll game on a choir of twenty dice. Each of the four rows scores for its best match or run, and you have six yawns to improve them. But yawns are catching: a neighbor who shows the number that was just rolled rerolls too, and may pass it on. Three peppermints protect the dice that you care about. At the final chord the page scores the rows, replays the longest chain, and compares you with a computer understudy that conducted the same choir.
 
-Press a singer to see the odds, and press again to make them yawn. The arrows, Y and P do the same from the keyboard, and a right-click gives a peppermint. There's a new choir each day, and `?choir=26` in the address opens the same dice for anyone.
+Press a singer to see the odds, and press again to make them yawn. The arrows, Y and P do the same from the keyboard, and a right-click gives a peppermint. From 320 pixels wide up, with touch or a mouse, nothing has to be scrolled sideways. There's a new choir each day, and `?choir=26` in the address opens the same dice for anyone.
 
     stet run --watch    # serves it at http://127.0.0.1:8080
     stet test --scripts # some tests need Chromium, and the scripts need Python
@@ -87,7 +87,7 @@ These are **proved,** for every choir and every roll. They're about what the gam
 
 **Also only tested:**
 
-- Playing: whom each key acts on, which dice are lit, and the layout on phones.
+- Playing: whom each key acts on, which dice are lit, and the layout, from 320 to 1,500 pixels wide.
 - The dice: that they're fair, that a choir's number keeps its rolls from one version to the next, and how close the trials come to the true odds.
 - The notes: that they round as the podium does (for every possible average), the points passed up, which peppermints a line calls new, and looking back.
 - Your record: how well the understudy plays, that the verdict's words match the list's lead, the list's order, and that its figures fill in while it stays usable (test/full_diary.py uses a real worker).

@@ -25,9 +25,11 @@ li {
 }
 
 .held { background: var(--panel) }
-svg { flex: none; width: 108px; margin-right: 4px }
-.title { margin-right: 4px; overflow: hidden; white-space: nowrap; text-overflow: ellipsis }
-small { color: var(--muted-foreground) }
+svg { width: 108px; min-width: 0; margin-right: 4px }
+
+/* Where a line is short of room, its words wrap, and only then do its dice shrink. */
+.title { flex-shrink: 1000; margin-right: 4px }
+small { display: inline-block; color: var(--muted-foreground) }
 b { margin-left: auto; color: var(--gold) }
 
 .holder {

@@ -53,7 +53,8 @@ type Sight =
   | record
   | alerts
 
-// Amara has the widest name, and choir 28 ends with a score of three digits.
+// Amara has the widest name, choir 28 ends with a score of three digits, and all four rows of choir
+// 11 are on one line of the chart.
 fn open_at(sight: Sight, has_touch: Bool) -> BrowserTab {
   moves: List<Move> = match sight {
     :mint_given => [:give_mint(6)]
@@ -70,7 +71,8 @@ fn open_at(sight: Sight, has_touch: Bool) -> BrowserTab {
     has_touch: has_touch,
   )
   match sight {
-    :deal | :review => {}
+    :deal => tab.visit("/?choir=11")
+    :review => {}
     :forecast | :mint_given | :mint_eaten | :no_mints_left | :high_score => tab.click(seat(6))
     :yawn => start_yawn(tab, 6)
     :question => tab.click("Sing the final chord now")
@@ -94,7 +96,7 @@ fn open_at(sight: Sight, has_touch: Bool) -> BrowserTab {
   tab
 }
 
-// The singers may overhang their places, and a table's sort arrow its heading.
+// The singers may overhang their places, so of the stage only the plaques are measured.
 test "at every point in a concert, all that's on the page fits any window" {
   set_time_limit(120s)
   tab = open_at(each(Sight.all), each(true, false))

@@ -1,4 +1,4 @@
-ul { display: grid; grid-template-columns: repeat(6, 1fr); margin: 0; padding: 0; list-style: none }
+ul { display: grid; grid-template-columns: repeat(6, minmax(0, 1fr)); margin: 0; padding: 0; list-style: none }
 li { display: grid; justify-items: center; gap: 4px; margin: 0 }
 svg { width: 34px }
 p { margin: 8px 0 0; color: var(--muted-foreground); font-size: 0.85rem; line-height: 1.35 }

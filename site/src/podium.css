@@ -15,7 +15,7 @@
 .hint { margin: 0; color: var(--muted-foreground); font-size: 0.92rem; line-height: 1.4 }
 
 .moves { display: grid; grid-auto-columns: 1fr; grid-auto-flow: column; gap: 8px; margin-top: auto }
-.moves button { min-height: 44px; padding-inline: 6px; font-weight: 700 }
+.moves button { min-height: 44px; padding-inline: 4px; font-weight: 700; line-height: 1.1; white-space: normal }
 .moves .mint:enabled { color: var(--mint) }
 
 /* The verdict and the comparison take two lines each, and nothing should move when they arrive. */
@@ -40,6 +40,5 @@
   .podium { gap: 6px; min-height: 204px; padding: 8px 10px }
   .narration { font-size: 1rem }
   .hint, .comparison { font-size: 0.85rem }
-  .moves button { line-height: 1.1; white-space: normal }
   .moves:has(:enabled) { position: static; margin-bottom: 0; padding: 0 }
 }

@@ -6,9 +6,5 @@ dd { margin: 0; font: 700 2rem / 1.1 var(--font-heading) }
 .aside { margin: -6px 0 0; color: var(--muted-foreground); font-size: 0.8rem; text-align: center }
 
 .onward { display: grid; grid-template-columns: 1fr 1fr; gap: 8px }
-.onward button { min-height: 44px; padding-inline: 6px; font-weight: 700 }
+.onward button { min-height: 44px; padding-inline: 6px; font-weight: 700; line-height: 1.1; white-space: normal }
 .to-notes { grid-column: 1 / -1 }
-
-@media (width >= 560px) and (height <= 480px) {
-  .onward button { white-space: normal }
-}

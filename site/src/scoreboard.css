@@ -11,6 +11,9 @@ dt {
 
 dd { margin: 0 }
 
+/* The yawns shrink to make room for the rest. */
+.scoreboard > :has(.yawn-token), .yawn-token { min-width: 0 }
+
 .score { min-width: 1.5em; color: var(--gold); font: 700 2.6rem / 36px var(--font-heading) }
 .tokens { display: flex; align-items: center; gap: 3px; height: 36px }
 .tokens svg { width: min(26px, 6vw); transition: opacity 0.4s, scale 0.4s }
