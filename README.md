@@ -34,10 +34,10 @@ Press a line to **look back** at the page as it stood then. You can see any unpr
 
 ## Limits
 
-- **The best choice looks one yawn ahead, and doesn't judge where peppermints went.**
+- **The best choice looks one yawn ahead, and doesn't judge where peppermints went.** It goes by the trials, which can misjudge two close choices.
 - **Friends share the rolls.** They follow from the choir's number, so anyone can learn them in a private window, or from the code, and then play a perfect concert.
-- **The latest 200 concerts are kept.** One that's forgotten, even unfinished, can be played afresh with its rolls known. So can one whose moves couldn't be saved because storage was full, which the page does report.
-- **The understudy's scores aren't saved.** The list works them out again after a reload, in a worker. If the worker can't be loaded, or takes two seconds to answer, the page does the work itself until the next reload. For 200 concerts that took about two seconds on a desktop, or four without the worker.
+- **The latest 200 concerts are kept.** Even a peppermint that's taken back saves a concert, and so can push out the oldest. One that's forgotten, even unfinished, can be played afresh with its rolls known. So can one whose moves couldn't be saved because storage was full, which the page does report, and a reload then takes back a yawn.
+- **The understudy's scores aren't saved.** The list works them out again after a reload, in a worker. If the worker can't be loaded, or takes two seconds to answer, the page does the work itself until the next reload. For 200 concerts that took about three seconds on a desktop, with the worker or without, and five when the server had stalled.
 - **A damaged concert is left out, so its choir can be played again,** with its rolls known. The other concerts are kept in their order, unless the saved text can't be read at all, as when it's cut short, and then the page starts afresh. Either way it says so until a later move has been saved, and the latest damaged text stays in storage. Damage that still reads as a concert isn't noticed. The page itself never writes any.
 - **A reload after midnight opens the new day's choir,** at the plain address. An unfinished concert is still in "Your concerts".
 - **A note that has begun may finish,** even after Mute or Skip. The final chord rings on for up to 2.6 seconds.
@@ -81,7 +81,7 @@ These are **proved,** for every choir and every roll. They're about what the gam
 - The list and the verdict go by the same score for the understudy, and a row's lead is your score less that one.
 - There are counts exactly when every finished row has the understudy's score. They count the rows in which you're ahead, behind and level, and with the unfinished ones they add up to all the rows.
 
-**Checked by the compiler:** the forecast, the judging of a choice and the understudy's choice of move never call the function that makes the real rolls. Only diary.stet and the understudy can play a game, and only diary.stet can build a diary's entries. While the page runs, only the real rolls start a seeded generator, and only a move or the mute button writes to Stet's storage. These limits are in package.stet and at the top of app.stet. They trust game.stet, diary.stet, understudy.stet, `concerts.play` and `sound.toggle`, so code that's added there could still see the rolls to come. So could code that works out the generator's numbers by hand.
+**Checked by the compiler:** the forecast, the judging of a choice and the understudy's choice of move never call the function that makes the real rolls. Only diary.stet and the understudy can play a game, and only diary.stet can build a diary's entries. While the page runs, only the real rolls start a seeded generator, and only a move or the mute button writes to Stet's storage. The page makes no request of its own, and only `concerts.score_from_worker` waits for a worker. These limits are in package.stet and at the top of app.stet. They trust game.stet, diary.stet, understudy.stet, `concerts.play` and `sound.toggle`, so code that's added there could still see the rolls to come. So could code that works out the generator's numbers by hand.
 
 **Where the proofs stop.** They don't rule out a panic or a hang, and those about the show rely on Stet's experimental model of a page. Nor do they say that the page hands the rules the right concert, move, line or step of a chain, or that it starts the show. That's the work of concerts.stet, session.stet and history.stet, and it's only tested. The tests play whole concerts on the page, and compare each step of every yawn and of the replay with the rules' own answer. They also check that every singer's forecast follows from what's on the stage, before each of one concert's six yawns and in one look back.
 
@@ -90,7 +90,7 @@ These are **proved,** for every choir and every roll. They're about what the gam
 - Playing: whom each key acts on, which dice are lit, and the layout, from 320 to 1,500 pixels wide.
 - The dice: that they're fair, that a choir's number keeps its rolls from one version to the next, and how close the trials come to the true odds.
 - The notes: that they round as the podium does (for every possible average), the points passed up, which peppermints a line calls new, and looking back.
-- Your record: how well the understudy plays, that the verdict's words match the list's lead, the list's order, and that its figures fill in while it stays usable (test/full_diary.py uses a real worker).
+- Your record: how well the understudy plays, that the verdict's words match the list's lead, the list's order, and that its figures fill in while it stays usable (test/full_diary.py uses a real worker, and test/stalled.py a server that stops answering).
 - Saving in the browser, for which test/crash.py kills a real one, and that a damaged concert costs no other.
 - Sound: the pitches, and that every sound plays without an error. Nobody has listened to it.
 
