@@ -1,4 +1,5 @@
 import test_tabs { css, wait }
+import ./helpers { first_dice }
 import ./page_helpers {
   count_in_seats, dice, has_left, narration, open_choir_one, risks, score, seat, start_yawn,
 }
@@ -39,7 +40,7 @@ test "a chain is shown one die at a time, with nothing given away early" {
   expect count_in_seats(tab, ".drowsy") == "00000 00000 10000 00000"
   wait(1300ms)
   expect narration(tab) == "Theo rolls a 6. Tariq catches it!"
-  expect dice(tab) == "54435 11364 66654 61311" and score(tab) == "29"
+  expect dice(tab) == first_dice and score(tab) == "29"
   wait(2s)
   expect dice(tab) == "54435 11364 62654 61311" and score(tab) == "23"
   expect narration(tab) == "Bruno rolled a 6, and it spread to Theo and Tariq. You lost 6 points."

@@ -2,14 +2,14 @@ import json
 import test_tabs {
   BrowserTab, TabStorageArea, becomes_true, css, open_blank_tab, open_tab, role, wait,
 }
+import ./helpers { first_dice }
 import ./page_helpers {
-  Played, count_in_seats, diary_text, six_concerts, tells_of_damage, dice, end_early, has_left,
-  narration, open_choir, open_choir_one, play_six_yawns, seat, start_yawn,
+  Played, count_in_seats, diary_text, dice, end_early, has_left, narration, open_choir,
+  open_choir_one, play_to_last_yawn, seat, six_concerts, start_yawn, tells_of_damage,
 }
 
 with test_tabs
 
-const deal = "54435 11364 66654 61311"
 const after_bruno = "54435 11364 62654 61311"
 
 test "the page opens on the choir for the player's own date" {
@@ -40,7 +40,7 @@ test "a new choir stops the old one's show, and Back returns to that game" {
   tab.click("New choir")
   dealt = dice(tab)
   wait(5s)
-  expect dealt != deal and dice(tab) == dealt and has_left(tab, "6 yawns")
+  expect dealt != first_dice and dice(tab) == dealt and has_left(tab, "6 yawns")
   tab.click(seat(3))
   tab.back()
   expect dice(tab) == after_bruno and has_left(tab, "5 yawns") and tab.is_disabled("Yawn")
@@ -79,7 +79,7 @@ test "saved moves that break the rules are passed over, and nonsense is ignored"
   expect count_in_seats(tab, ".peppermint") == "11100 00000 00000 00000"
   tab.store(:unsent, "concerts", "[nonsense")
   tab.reload()
-  expect dice(tab) == deal and tab.count(css(".stage .peppermint")) == 0
+  expect dice(tab) == first_dice and tab.count(css(".stage .peppermint")) == 0
 }
 
 test "the game goes on when nothing can be saved" {
@@ -103,7 +103,7 @@ test "a move in another tab replaces the trail that's showing" {
 
 test "a move on another choir, in another tab, doesn't cancel the replay" {
   (one, other) = (open_choir(1), open_choir(2))
-  play_six_yawns(one)
+  play_to_last_yawn(one)
   wait(3s)
   other.right_click(seat(0))
   expect becomes_true(20s, () => one.is_visible("Replay of yawn 4"))

@@ -14,6 +14,14 @@ test "a full diary forgets the concert that was played longest ago" {
   expect not diary.concert(1).is_over() and diary.concert(2).is_over()
 }
 
+// The other tests let the diary write their saved texts, so they wouldn't notice a change of
+// format.
+test "a text that's already in a player's browser can be read" {
+  text = `{"entries":[{"number":1,"moves":[{"give_mint":0},{"take_mint":0},{"yawn":7},"finish"]}]}`
+  moves: List<Move> = [:give_mint(0), :take_mint(0), :yawn(7), :finish]
+  expect from_text(text) == Diary { entries: [Entry { number: 1, moves }] }
+}
+
 type Few = Int where 1 <= it <= 3
 
 test "concerts that are saved and read back match games that never were" (steps: [(Few, Move)]) {

@@ -1,8 +1,9 @@
 import test_tabs { BrowserTab, becomes_true, css, wait }
 import ./game { ChoirNumber, Move }
+import ./helpers { final_dice, six_yawners }
 import ./page_helpers {
-  Played, diary_text, dice, tells_of_damage, end_early, expect_in_view, narration, open_after,
-  open_choir, open_choir_one, open_saved_concert, play_six_yawns, score, seat, six_concerts,
+  Played, diary_text, dice, end_early, expect_in_view, narration, open_choir, open_choir_one,
+  open_finished_choir_one, play_yawns, score, seat, six_concerts, tells_of_damage,
 }
 
 with test_tabs
@@ -26,8 +27,7 @@ fn sort_by(tab: BrowserTab, heading: Str) { tab.click(css(".history th button", 
 test "past concerts are listed with the latest first, and each can be opened again" {
   set_time_limit(120s)
   tab = open_choir_one()
-  play_six_yawns(tab)
-  wait(30s)
+  play_yawns(tab, six_yawners)
 
   // Choir 2 is dealt 15255 24245 53566 15533, which is a trio and three rows of two duets.
   tab.visit("/?choir=2")
@@ -40,7 +40,7 @@ test "past concerts are listed with the latest first, and each can be opened aga
   }
 
   tab.click(css("a", text: "Choir 1"))
-  expect dice(tab) == "64461 11534 66364 61351" and tab.count(css(".history")) == 0
+  expect dice(tab) == final_dice and tab.count(css(".history")) == 0
 }
 
 test "an empty list says so, and leads to tonight's choir" {
@@ -63,7 +63,7 @@ test "a tab that's been open since yesterday leads to the new day's choir" {
 
 test "each row has the understudy's score and the lead, as the concert's own verdict does" {
   set_time_limit(120s)
-  tab = open_after(six_concerts)
+  tab = open_choir(201, saved: diary_text(six_concerts))
   open_list(tab)
   expect choirs(tab) == "63 28 9 13 87 1"
   expect counts(tab) == "You’re ahead in 2, behind in 3 and level in 1."
@@ -88,7 +88,7 @@ test "each row has the understudy's score and the lead, as the concert's own ver
 
 test "both columns sort as numbers, with an unfinished concert last, and nothing is saved" {
   set_time_limit(120s)
-  tab = open_after(six_concerts + [(2, [:yawn(0)])])
+  tab = open_choir(201, saved: diary_text(six_concerts + [(2, [:yawn(0)])]))
   saved = tab.stored(:unsent, "concerts")
   open_list(tab)
   sort_by(tab, "Lead")
@@ -106,7 +106,7 @@ test "both columns sort as numbers, with an unfinished concert last, and nothing
 }
 
 test "the list has the final figures during a look back, and doesn't end it" {
-  tab = open_saved_concert()
+  tab = open_finished_choir_one()
   tab.click("6. Bruno")
   open_list(tab)
   expect rows(tab) == ["Choir 1 Finished 3 23 59 −36"]
@@ -116,7 +116,7 @@ test "the list has the final figures during a look back, and doesn't end it" {
 
 test "an open list follows another tab, and keeps the score of a choir that's begun afresh secret" {
   set_time_limit(120s)
-  (tab, other) = (open_saved_concert(), open_choir(63))
+  (tab, other) = (open_finished_choir_one(), open_choir(63))
   other.right_click(seat(0))
   open_list(tab)
   expect rows(tab)[0] == "Choir 63 6 yawns left 0 26 — —"
@@ -136,7 +136,7 @@ fn sung_at_once(count: Int) -> List<Played> {
 
 test "the list can be scrolled, closed or left for a concert while its figures fill in" {
   set_time_limit(120s)
-  tab = open_after(sung_at_once(200))
+  tab = open_choir(201, saved: diary_text(sung_at_once(200)))
   tab.click("Your concerts")
   expect rows(tab)[0] == "Choir 200 Finished 0 19 … …"
   expect counts(tab) == "Working out your record… 200 to go"
@@ -160,7 +160,7 @@ test "the list can be scrolled, closed or left for a concert while its figures f
 test "a full diary has no counts but the whole ones, and the oldest concert is still the next to go" {
   set_time_limit(5m)
   whole = "You’re ahead in 7, behind in 187 and level in 6."
-  tab = open_after(sung_at_once(200))
+  tab = open_choir(201, saved: diary_text(sung_at_once(200)))
   tab.click("Your concerts")
   sort_by(tab, "Lead")
   expect becomes_true(5s, () => not counts(tab).starts_with("Working out your record…"))
@@ -179,7 +179,7 @@ test "a full diary has no counts but the whole ones, and the oldest concert is s
 
 test "in any window, the counts and every figure can be read without scrolling sideways" {
   set_time_limit(120s)
-  tab = open_after(six_concerts + [(20270228, [:yawn(0)])])
+  tab = open_choir(201, saved: diary_text(six_concerts + [(20270228, [:yawn(0)])]))
   open_list(tab)
   for (width, height) in [
     (320, 480), (360, 640), (568, 320), (768, 1024), (800, 360), (1280, 800),
@@ -200,7 +200,7 @@ test "in any window, the counts and every figure can be read without scrolling s
 
 test "on a phone, a long list can be sorted and scrolled to its end" {
   set_time_limit(120s)
-  tab = open_after(sung_at_once(200))
+  tab = open_choir(201, saved: diary_text(sung_at_once(200)))
   tab.resize(360, 640)
   open_list(tab)
   tab.type(css(".history select"), "Lead, descending")
@@ -210,16 +210,9 @@ test "on a phone, a long list can be sorted and scrolled to its end" {
   expect_in_view(tab, [`tr:has([href="?choir=168"])`], 640)
 }
 
-fn open_with_text(saved: Str?) -> BrowserTab {
-  tab = open_choir(500)
-  tab.store(:unsent, "concerts", saved)
-  tab.reload()
-  tab
-}
-
 test "one damaged move leaves out only its own concert, and the page says so until the next move" {
   set_time_limit(120s)
-  tab = open_with_text(diary_text(six_concerts).replace(`"yawn":7`, `"yawn":20`))
+  tab = open_choir(500, saved: diary_text(six_concerts).replace(`"yawn":7`, `"yawn":20`))
   expect tells_of_damage(tab)
   open_list(tab)
   expect choirs(tab) == "63 28 9 13 87"
@@ -237,8 +230,9 @@ test "one damaged move leaves out only its own concert, and the page says so unt
 test "if the saved text is cut in half, the page says so, and starts afresh" {
   set_time_limit(120s)
   whole = diary_text(six_concerts)
-  expect not tells_of_damage(open_with_text(none)) and not tells_of_damage(open_with_text(whole))
-  tab = open_with_text(whole.first_bytes(whole.size / 2))
+  expect not tells_of_damage(open_choir(500))
+  expect not tells_of_damage(open_choir(500, saved: whole))
+  tab = open_choir(500, saved: whole.first_bytes(whole.size / 2))
   expect tells_of_damage(tab)
   open_list(tab)
   expect rows(tab).is_empty()

@@ -1,7 +1,7 @@
 // From 320 pixels wide up, with touch or a mouse, nothing has to be scrolled sideways.
 import test_tabs { BrowserTab, becomes_true, css, wait }
 import ./game { Move }
-import ./page_helpers { end_early, open_after, open_choir, seat, six_concerts, start_yawn }
+import ./page_helpers { diary_text, end_early, open_choir, seat, six_concerts, start_yawn }
 
 with test_tabs
 
@@ -31,7 +31,7 @@ fn expect_to_fit(tab: BrowserTab, selectors: Str, wide_step: Int = 300) {
 test "every figure of the notes shows, in any window" {
   set_time_limit(120s)
   number = each(1, 28, 87)
-  tab = open_after(six_concerts, number: number, has_touch: each(true, false))
+  tab = open_choir(number, saved: diary_text(six_concerts), has_touch: each(true, false))
   expect tab.count(css(".notes .data-table")) == 2
   expect_to_fit(tab, ".notebook, .notes, .notes .data-table, .notes :is(tr, td, dl)", wide_step: 31)
 }
@@ -65,11 +65,8 @@ fn open_at(sight: Sight, has_touch: Bool) -> BrowserTab {
     else => []
   }
 
-  tab = open_after(
-    [(99_999_999, [:yawn(0)]), (1, [:finish]), (28, moves)],
-    number: 28,
-    has_touch: has_touch,
-  )
+  saved = diary_text([(99_999_999, [:yawn(0)]), (1, [:finish]), (28, moves)])
+  tab = open_choir(28, saved: saved, has_touch: has_touch)
   match sight {
     :deal => tab.visit("/?choir=11")
     :review => {}

@@ -1,14 +1,14 @@
 import test_tabs { BrowserTab, becomes_true, css, wait }
+import ./helpers { final_dice, first_dice, six_yawners }
 import ./page_helpers {
   choir_shown, count_in_seats, dice, end_early, expect_honest_forecast, expect_in_view, has_left,
-  narration, open_choir, open_choir_one, open_saved_concert, play_six_yawns, play_yawns, risks,
-  score, seat, start_yawn,
+  narration, open_choir, open_choir_one, open_finished_choir_one, play_to_last_yawn, play_yawns,
+  risks, score, seat, start_yawn,
 }
 import ./choir { Seat }
 
 with test_tabs
 
-const final_dice = "64461 11534 66364 61351"
 const before_boris = "54461 11534 66364 61311"
 const nobody = "00000 00000 00000 00000"
 
@@ -25,7 +25,7 @@ fn expect_final_chord(tab: BrowserTab) {
 }
 
 test "pressing a line sets the page as it stood, with that yawn's forecast and the best choice" {
-  tab = open_saved_concert()
+  tab = open_finished_choir_one()
   tab.click(line("player", 5))
   expect heading(tab) == "Your concert, line 5 of 6"
   expect dice(tab) == before_boris and score(tab) == "28"
@@ -40,7 +40,7 @@ test "pressing a line sets the page as it stood, with that yawn's forecast and t
 }
 
 test "pointing at or choosing another singer shows their forecast" {
-  tab = open_saved_concert()
+  tab = open_finished_choir_one()
   tab.click(line("player", 5))
   tab.hover(seat(5))
   expect narration(tab) == "If Ada yawns…" and average(tab) == "+5.7"
@@ -55,7 +55,7 @@ test "pointing at or choosing another singer shows their forecast" {
 
 test "every forecast in a look back follows from the dice and peppermints of that moment" {
   set_time_limit(120s)
-  tab = open_saved_concert()
+  tab = open_finished_choir_one()
   tab.click(line("understudy", 6))
   shown = choir_shown(tab)
   for first in 0..20 {
@@ -71,7 +71,7 @@ test "every forecast in a look back follows from the dice and peppermints of tha
 }
 
 test "no move can be made while looking back" {
-  tab = open_saved_concert()
+  tab = open_finished_choir_one()
   saved = tab.stored(:unsent, "concerts")
   tab.click(line(each("player", "understudy"), 5))
   shown = choir_shown(tab)
@@ -87,7 +87,7 @@ test "no move can be made while looking back" {
 }
 
 test "the understudy's lines can be stepped through, as far as the first and the last" {
-  tab = open_saved_concert()
+  tab = open_finished_choir_one()
   tab.click(line("understudy", 6))
   tab.press_in("Line after", "enter")
   expect heading(tab) == "The understudy’s concert, line 6 of 6"
@@ -100,13 +100,13 @@ test "the understudy's lines can be stepped through, as far as the first and the
   expect dice(tab) == "23435 51364 66654 61311" and count_in_seats(tab, ".peppermint") == nobody
   expect narration(tab) != "If Suki yawns…"
   for _ in 0..5 { tab.press("enter") }
-  expect heading(tab).ends_with("line 1 of 6") and dice(tab) == "54435 11364 66654 61311"
+  expect heading(tab).ends_with("line 1 of 6") and dice(tab) == first_dice
   tab.click("Line after")
   expect heading(tab).ends_with("line 2 of 6") and score(tab) == "48"
 }
 
 test "a look back ends at your own final chord, whether you return, reload or come back later" {
-  tab = open_saved_concert()
+  tab = open_finished_choir_one()
   tab.click(line("understudy", 5))
   match each(0..3) {
     0 => tab.click("Back to your final chord")
@@ -122,7 +122,7 @@ test "a look back ends at your own final chord, whether you return, reload or co
 
 test "pressing a line cuts the replay short, and Replay is still your own longest chain" {
   tab = open_choir_one()
-  play_six_yawns(tab)
+  play_to_last_yawn(tab)
   expect becomes_true(20s, () => tab.is_visible("Replay of yawn 4"))
   tab.click(line("understudy", 6))
   wait(10s)
@@ -164,7 +164,7 @@ test "an unfinished concert shows nothing of the look back that it was opened fr
   play_yawns(tab, [0, 1, 2, 3, 4])
   unfinished = dice(tab)
   tab.visit("/?choir=1")
-  play_yawns(tab, [7, 4, 3, 13, 18, 0])
+  play_yawns(tab, six_yawners)
   tab.click(line("understudy", 3))
   tab.click(seat(5))
   tab.click("Your concerts")
@@ -184,18 +184,18 @@ test "an unfinished concert shows nothing of the look back that it was opened fr
 }
 
 test "a look back outlasts a move on another choir in another tab, but not the loss of its concert" {
-  (tab, other) = (open_saved_concert(), open_choir(2))
+  (tab, other) = (open_finished_choir_one(), open_choir(2))
   tab.click(line("understudy", 6))
   other.right_click(seat(0))
   wait(1s)
   expect heading(tab) == "The understudy’s concert, line 6 of 6"
   tab.store(:unsent, "concerts", `{"entries":[]}`)
-  expect dice(tab) == "54435 11364 66654 61311" and has_left(tab, "6 yawns")
+  expect dice(tab) == first_dice and has_left(tab, "6 yawns")
   expect not tab.screen().contains("understudy")
 }
 
 test "a look back works from the keyboard" {
-  tab = open_saved_concert()
+  tab = open_finished_choir_one()
   tab.press_in(line("player", 4), "enter")
   for _ in 0..2 { tab.press("tab") }
   tab.press("space")
@@ -211,7 +211,7 @@ test "a look back works from the keyboard" {
 }
 
 test "a line's chain can be played, and pointing at a singer then brings back the dice before it" {
-  tab = open_saved_concert()
+  tab = open_finished_choir_one()
   tab.click(line("player", 5))
   tab.click("Play the chain")
   expect narration(tab) == "Boris yawns…" and dice(tab) == before_boris and risks(tab).is_empty()
@@ -225,7 +225,7 @@ test "a line's chain can be played, and pointing at a singer then brings back th
 }
 
 test "the understudy's chain is played one die at a time, whatever is pressed on the stage" {
-  (tab, other) = (open_saved_concert(), open_choir(2))
+  (tab, other) = (open_finished_choir_one(), open_choir(2))
   tab.click(line("understudy", 1))
   tab.click("Play the chain")
   start_yawn(tab, 9)
@@ -241,7 +241,7 @@ test "the understudy's chain is played one die at a time, whatever is pressed on
 
 test "a chain stops as soon as the look back moves on" {
   set_time_limit(120s)
-  tab = open_saved_concert()
+  tab = open_finished_choir_one()
   tab.click(line("understudy", 1))
   tab.click("Play the chain")
   wait(1s)

@@ -1,7 +1,9 @@
 import test_tabs { BrowserTab, css, wait }
+import ./choir { Seat }
+import ./helpers { six_yawners }
 import ./page_helpers {
-  end_early, narration, open_after, open_choir, open_choir_one, open_saved_concert, play_six_yawns,
-  play_yawns, seat, six_concerts,
+  diary_text, end_early, narration, open_choir, open_choir_one, open_finished_choir_one,
+  play_to_last_yawn, play_yawns, seat, six_concerts,
 }
 
 with test_tabs
@@ -16,8 +18,8 @@ fn comparison(tab: BrowserTab) -> Text { tab.texts(css(".comparison")).join(" ")
 
 test "both concerts have notes, whether yours has just ended or was saved earlier" {
   is_saved = each(false, true)
-  tab = if is_saved { open_saved_concert() } else { open_choir_one() }
-  if not is_saved { play_yawns(tab, [7, 4, 3, 13, 18, 0]) }
+  tab = if is_saved { open_finished_choir_one() } else { open_choir_one() }
+  if not is_saved { play_yawns(tab, six_yawners) }
   expect lines(tab, "player") == [
     "1. Alba +2.4 +2 −0.4 Asha +5.7 3.3",
     "2. Sofia +3.0 −3 −6.0 Selma +3.3 0.3",
@@ -59,7 +61,7 @@ test "a peppermint that was taken back isn't noted, and one before the final cho
   expect totals(tab, "player") == "28 +4.9 −10.9 22 8.4"
 }
 
-fn finish_after(number: Int, seats: [Int]) -> BrowserTab {
+fn finish_after(number: Int, seats: [Seat]) -> BrowserTab {
   tab = open_choir(number, browser: "after {seats.size}")
   play_yawns(tab, seats)
   end_early(tab)
@@ -92,7 +94,7 @@ test "the comparison can favor your luck, or find both concerts level" {
   tab = open_choir(28)
   for (mint, yawner, times) in [(9, 4, 2), (14, 19, 1), (18, 19, 1)] {
     tab.right_click(seat(mint))
-    play_yawns(tab, List.filled(times, yawner))
+    play_yawns(tab, List.filled(times, Seat(yawner)))
   }
 
   end_early(tab)
@@ -115,7 +117,7 @@ test "a forecast that's halfway between two tenths is noted as it showed" {
 
 test "the notes wait for the last yawn and the final chord" {
   tab = open_choir_one()
-  play_six_yawns(tab)
+  play_to_last_yawn(tab)
   while tab.count(css(".banner")) == 0 {
     expect tab.count(css(".notes")) == 0 and not tab.screen().contains("understudy")
     wait(500ms)
@@ -133,7 +135,7 @@ test "the help explains luck and points passed up" {
 
 test "a button leads to the notes, and they fit any window" {
   set_time_limit(120s)
-  tab = open_saved_concert()
+  tab = open_finished_choir_one()
   for width in [320, 767, 768, 880, 1280] {
     tab.resize(width, 640)
     tab.click("Go over both concerts")
@@ -145,7 +147,7 @@ test "a button leads to the notes, and they fit any window" {
 
 test "on a sideways tablet, the points passed up show without scrolling" {
   set_time_limit(120s)
-  tab = open_after(six_concerts, number: 28, has_touch: each(true, false))
+  tab = open_choir(28, saved: diary_text(six_concerts), has_touch: each(true, false))
   for (width, height) in [(1180, 820), (1280, 800), (1366, 1024)] {
     tab.resize(width, height)
     tab.click("Go over both concerts")

@@ -1,8 +1,7 @@
 import ./cast
 import ./game { ChoirNumber, Move, replay }
+import ./helpers { six_yawners, yawns }
 import ./understudy
-
-fn yawns(seats: [Seat]) -> List<Move> { seats.map(seat => Move.yawn(seat)) }
 
 fn notes_on(number: ChoirNumber, moves: [Move]) -> Notes {
   on(replay(number, moves)) else panic("the concert isn't over")
@@ -31,7 +30,7 @@ fn totals(notes: Notes) -> Text {
 }
 
 test "each of six yawns has a line, and the final chord after them has none" {
-  notes = notes_on(1, yawns([7, 4, 3, 13, 18, 0]))
+  notes = notes_on(1, yawns(six_yawners))
   expect notes.lines.map(figures) == [
     "2.4 2 -0.4 Asha 5.7 3.3",
     "3.0 -3 -6.0 Selma 3.3 0.3",
@@ -74,7 +73,7 @@ test "the understudy's early final chord has a line too" {
 }
 
 test "there are no notes until the concert is over" {
-  expect on(replay(1, yawns([7, 4, 3, 13, 18][..each(0..=5)].map(seat => Seat(seat))))) is none
+  expect on(replay(1, yawns(six_yawners[..each(0..=5)]))) is none
 }
 
 test "any concert's notes add up, and nothing later changes a line" (

@@ -4,34 +4,42 @@ import ./choir { Choir, Seat }
 import ./diary { Diary }
 import ./forecast { estimate }
 import ./game { ChoirNumber, Move }
-import ./helpers { choir_of }
+import ./helpers { choir_of, six_yawners, yawns }
 import ./words
 
-// Most page tests use choir 1. These are its deal, and what each seat would roll in each yawn:
-//
-//     deal  54435 11364 66654 61311
-//     1     25614 51511 62512 62245
-//     2     33561 34252 13151 45644
-//     3     23562 12532 44511 34634
-//     4     33613 23456 66364 14314
-//     5     62232 12115 14232 55652
-//     6     65523 45354 11265 51661
-pub fn open_choir_one() -> BrowserTab { open_choir(1) }
-
-// The sound is turned off, since a page that makes any has to be tested in Chromium, which is slow.
-pub fn open_choir(number: Int, browser: Str = "tab", has_touch: Bool = false) -> BrowserTab {
+// `saved` is the diary's text, as an earlier visit left it. The sound is turned off, since a page
+// that makes any has to be tested in Chromium, which is slow.
+pub fn open_choir(
+  number: Int,
+  saved: Str? = none,
+  browser: Str = "tab",
+  has_touch: Bool = false,
+) -> BrowserTab {
   tab = open_blank_tab(browser: browser)
   if has_touch { tab.add_touch_screen() }
   tab.store(:local, "muted", "true")
   tab.visit("/?choir={number}")
+
+  // A test can write to `:unsent` only once the page is open.
+  if saved is not none {
+    tab.store(:unsent, "concerts", saved)
+    tab.reload()
+  }
+
   tab
+}
+
+pub fn open_choir_one() -> BrowserTab { open_choir(1) }
+
+pub fn open_finished_choir_one() -> BrowserTab {
+  open_choir(1, saved: diary_text([(1, yawns(six_yawners))]))
 }
 
 pub type Played = (ChoirNumber, List<Move>)
 
 pub const six_concerts: List<Played> = [
-  (1, [:yawn(7), :yawn(4), :yawn(3), :yawn(13), :yawn(18), :yawn(0)]),
-  (87, [:yawn(18), :yawn(16), :yawn(16), :yawn(16), :yawn(16), :yawn(17)]),
+  (1, yawns(six_yawners)),
+  (87, yawns([18, 16, 16, 16, 16, 17])),
   (13, [:finish]),
   (9, [:yawn(8), :yawn(4), :yawn(1), :yawn(6), :finish]),
   (28, [:yawn(17), :yawn(1), :yawn(10), :yawn(2), :finish]),
@@ -46,13 +54,6 @@ pub fn diary_text(played: [Played]) -> Text {
   }
 
   json.encode(saved)
-}
-
-// Opens a choir, in a browser where these have been played in order.
-pub fn open_after(played: [Played], number: Int = 201, has_touch: Bool = false) -> BrowserTab {
-  tab = open_choir(number, has_touch: has_touch)
-  tab.store(:unsent, "concerts", diary_text(played))
-  tab
 }
 
 // A digit for each seat, in rows, as in "54435 11364 66654 61311".
@@ -102,20 +103,17 @@ pub fn end_early(tab: BrowserTab) {
 }
 
 // Makes these singers yawn, and waits for the last show to end.
-pub fn play_yawns(tab: BrowserTab, seats: [Int]) {
+pub fn play_yawns(tab: BrowserTab, seats: [Seat]) {
   for number in seats {
     start_yawn(tab, number)
     wait(30s)
   }
 }
 
-// Opens choir 1 as an earlier visit left it, after the yawns of `play_six_yawns`.
-pub fn open_saved_concert() -> BrowserTab {
-  moves = [7, 4, 3, 13, 18, 0].map(number => "\{\"yawn\":{number}}").join(",")
-  tab = open_choir_one()
-  tab.store(:unsent, "concerts", `{"entries":[{"number":1,"moves":[` + moves + "]}]}")
-  tab.reload()
-  tab
+// Plays choir 1's concert, and returns as its last yawn begins.
+pub fn play_to_last_yawn(tab: BrowserTab) {
+  play_yawns(tab, six_yawners[..5])
+  start_yawn(tab, six_yawners[5])
 }
 
 // Points at a singer. What the page then says has to follow from `shown` alone, which leaves no
@@ -138,17 +136,6 @@ pub fn expect_honest_forecast(tab: BrowserTab, shown: Choir, first: Seat) {
   expect sleepy.all(other => tab.count(css("#seat-{other} .drowsy")) == 1)
   changes = odds.changes.map(change => F64(change) / 100.0) + [F64(odds.changes.sum()) / 600.0]
   expect tab.texts(css(".outlook b")) == changes.map(change => words.signed(change, places: 1))
-}
-
-// Plays choir 1 to its last yawn, which has only just begun. By hand, the dice end up as
-// 64461 11534 66364 61351, and the longest chain is the fourth: Titus, Toby and Bo.
-pub fn play_six_yawns(tab: BrowserTab) {
-  for number in [7, 4, 3, 13, 18] {
-    start_yawn(tab, number)
-    wait(5s)
-  }
-
-  start_yawn(tab, 0)
 }
 
 pub fn is_on_screen(tab: BrowserTab, selector: Str, height: Int) -> Bool {

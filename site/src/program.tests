@@ -1,12 +1,11 @@
 import test_tabs { becomes_true, css, wait }
+import ./helpers { final_dice, first_dice }
 import ./page_helpers {
-  count_in_seats, dice, end_early, has_left, narration, open_choir_one, play_six_yawns, score, seat,
-  start_yawn,
+  count_in_seats, dice, end_early, has_left, narration, open_choir_one, play_to_last_yawn, score,
+  seat, start_yawn,
 }
 
 with test_tabs
-
-const final_dice = "64461 11534 66364 61351"
 
 const final_program: List<Text> = [
   "Sopranos Two duets 7",
@@ -18,7 +17,7 @@ const final_program: List<Text> = [
 
 test "after the sixth yawn the rows are scored in turn, and the longest chain is replayed" {
   tab = open_choir_one()
-  play_six_yawns(tab)
+  play_to_last_yawn(tab)
   expect tab.count(css(".program")) == 0
   expect becomes_true(5s, () => narration(tab) == "The altos sing a run of three, for 4.")
   expect tab.texts(css(".program li")) == final_program[..2]
@@ -41,7 +40,7 @@ test "after the sixth yawn the rows are scored in turn, and the longest chain is
 
 test "a replay can be watched again, and skipping it puts the final dice back" {
   tab = open_choir_one()
-  play_six_yawns(tab)
+  play_to_last_yawn(tab)
   wait(3s)
   tab.click("Skip")
   expect tab.texts(css(".program li")) == final_program
@@ -75,7 +74,7 @@ test "a concert that's ended early has its rows scored and its longest chain rep
   end_early(tab)
   expect becomes_true(5s, () => narration(tab).starts_with("The basses sing"))
   expect becomes_true(10s, () => tab.is_visible("Replay of yawn 1"))
-  expect dice(tab) == "54435 11364 66654 61311"
+  expect dice(tab) == first_dice
   expect becomes_true(10s, () => narration(tab) == "Tariq rolls a 2. Nobody catches it.")
   expect dice(tab) == "54435 11364 62654 61311"
   wait(5s)

@@ -1,11 +1,12 @@
 import test_tabs { css, wait }
-import ./page_helpers { has_left, narration, open_choir_one, play_six_yawns, start_yawn }
+import ./helpers { six_yawners }
+import ./page_helpers { has_left, narration, open_choir_one, play_yawns, start_yawn }
 
 with test_tabs
 
 test "the understudy's score, which hints at the rolls, isn't given away before the end" {
   tab = open_choir_one()
-  for yawner in [7, 4, 3, 13, 18, 0] {
+  for yawner in six_yawners {
     expect not tab.screen().contains("understudy")
     start_yawn(tab, yawner)
     wait(5s)
@@ -18,8 +19,7 @@ test "the understudy's score, which hints at the rolls, isn't given away before 
 test "the review compares the score, and offers the choir to a friend" {
   tab = open_choir_one()
   expect tab.count(css(".figures")) == 0
-  play_six_yawns(tab)
-  wait(30s)
+  play_yawns(tab, six_yawners)
   expect tab.texts(css(".figures dd")) == ["29", "23", "59"]
   expect narration(tab) == "The audience has nodded off. The understudy won by 36."
 

@@ -1,4 +1,5 @@
 import test_tabs { css, wait }
+import ./helpers { six_yawners }
 import ./page_helpers {
   choir_shown, expect_honest_forecast, open_choir_one, risks, seat, start_yawn,
 }
@@ -8,7 +9,7 @@ with test_tabs
 test "before each of the six yawns, every forecast follows from what's on the stage" {
   set_time_limit(120s)
   tab = open_choir_one()
-  for turn, yawner in [7, 4, 3, 13, 18, 0] {
+  for turn, yawner in six_yawners {
     if turn % 2 == 1 { tab.right_click(seat(turn * 2)) }
     shown = choir_shown(tab)
     for first in 0..20 { expect_honest_forecast(tab, shown, Seat(first)) }
@@ -24,7 +25,7 @@ test "before each of the six yawns, the depth of the blue follows from what's on
   set_time_limit(120s)
   tab = open_choir_one()
   tab.right_click(seat(1))
-  for yawner in [7, 4, 3, 13, 18, 0] {
+  for yawner in six_yawners {
     odds = estimate(choir_shown(tab), Seat(yawner))
     tab.click(seat(yawner))
     for other in 0..20 {

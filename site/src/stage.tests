@@ -1,6 +1,6 @@
 import test_tabs { BrowserTab, becomes_true, css, wait }
 import ./page_helpers {
-  end_early, expect_in_view, is_on_screen, open_choir_one, open_saved_concert, score, seat,
+  end_early, expect_in_view, is_on_screen, open_choir_one, open_finished_choir_one, score, seat,
   start_yawn,
 }
 
@@ -55,7 +55,7 @@ test "on a phone held sideways, the forecast and its buttons are beside the stag
 
 test "in any window, a look back has the stage and its controls in view, and a finger can work it" {
   set_time_limit(120s)
-  tab = open_saved_concert()
+  tab = open_finished_choir_one()
   for (width, height) in [(320, 480), (360, 640), (568, 320), (800, 360), (800, 600), (1280, 500)] {
     tab.resize(width, height)
     together: List<Str> = [".stage", ".banner", ".scoreboard", ".bookmark", ".steps"]
@@ -87,7 +87,7 @@ fn is_banner_clear(tab: BrowserTab) -> Bool {
 
 test "the banner of a look back is in view, and covers no singer's head or die" {
   set_time_limit(120s)
-  tab = open_saved_concert()
+  tab = open_finished_choir_one()
   for (width, height) in [(800, 360), (568, 320), (932, 430), (360, 640), (1280, 800)] {
     tab.resize(width, height)
     tab.click("6. Bruno")
