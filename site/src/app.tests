@@ -147,20 +147,6 @@ test "the chart gives each harmony's points, and marks the rows that have it" {
   ]
 }
 
-test "the page fits a phone, and a finger can play it" {
-  set_time_limit(120s)
-  tab = open_choir_one()
-  tab.resize(360, 700)
-  tab.tap(seat(7))
-  expect narration(tab) == "If Alba yawns…" and has_left(tab, "6 yawns")
-  expect not tab.overflows_horizontally(css("html"))
-    and not tab.overflows_horizontally(css(".plaque"))
-  button = tab.bounding_box("Make Alba yawn")
-  expect button.y + button.height <= 700.0
-  tab.tap(seat(7))
-  expect has_left(tab, "5 yawns")
-}
-
 test "random presses break nothing" {
   set_time_limit(120s)
   open_choir_one().run_random_steps(60)

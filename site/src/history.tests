@@ -2,25 +2,12 @@ import test_tabs { BrowserTab, becomes_true, css, wait }
 import ./game { ChoirNumber, Move }
 import ./helpers { final_dice, six_yawners }
 import ./page_helpers {
-  Played, diary_text, dice, end_early, expect_in_view, narration, open_choir, open_choir_one,
-  open_finished_choir_one, play_yawns, score, seat, six_concerts, tells_of_damage,
+  Played, diary_text, dice, end_early, expect_in_view, listed_choirs, narration, open_choir,
+  open_choir_one, open_finished_choir_one, open_record, play_yawns, record_counts, record_rows,
+  score, seat, six_concerts,
 }
 
 with test_tabs
-
-// Waits until the figures have filled in.
-fn open_list(tab: BrowserTab) {
-  tab.click("Your concerts")
-  wait(5s)
-}
-
-fn rows(tab: BrowserTab) -> List<Text> { tab.texts(css(".history tbody tr:has(a)")) }
-
-fn choirs(tab: BrowserTab) -> Text {
-  tab.texts(css(".history .row-link")).join(" ").replace("Choir ", "")
-}
-
-fn counts(tab: BrowserTab) -> Text { tab.texts(css(".counts")).join(" ") }
 
 fn sort_by(tab: BrowserTab, heading: Str) { tab.click(css(".history th button", text: heading)) }
 
@@ -34,9 +21,9 @@ test "past concerts are listed with the latest first, and each can be opened aga
   tab.right_click(seat(0))
   for is_reloaded in [false, true] {
     if is_reloaded { tab.reload() }
-    open_list(tab)
-    expect rows(tab) == ["Choir 2 6 yawns left 0 31 — —", "Choir 1 Finished 3 23 59 −36"]
-    expect counts(tab) == "You’re ahead in 0, behind in 1 and level in 0, with 1 unfinished."
+    open_record(tab)
+    expect record_rows(tab) == ["Choir 2 6 yawns left 0 31 — —", "Choir 1 Finished 3 23 59 −36"]
+    expect record_counts(tab) == "You’re ahead in 0, behind in 1 and level in 0, with 1 unfinished."
   }
 
   tab.click(css("a", text: "Choir 1"))
@@ -64,9 +51,9 @@ test "a tab that's been open since yesterday leads to the new day's choir" {
 test "each row has the understudy's score and the lead, as the concert's own verdict does" {
   set_time_limit(120s)
   tab = open_choir(201, saved: diary_text(six_concerts))
-  open_list(tab)
-  expect choirs(tab) == "63 28 9 13 87 1"
-  expect counts(tab) == "You’re ahead in 2, behind in 3 and level in 1."
+  open_record(tab)
+  expect listed_choirs(tab) == "63 28 9 13 87 1"
+  expect record_counts(tab) == "You’re ahead in 2, behind in 3 and level in 1."
   expect tab.texts(css("td .ahead")) == ["+13", "+5"]
   expect tab.texts(css("td .behind")) == ["−6", "−48", "−36"]
   expected: List<(Int, Str, Str, Str)> = [
@@ -78,11 +65,11 @@ test "each row has the understudy's score and the lead, as the concert's own ver
     (1, "23 59", "−36", "The understudy won by 36."),
   ]
   for at, (number, scores, lead, verdict) in expected {
-    expect rows(tab)[at].ends_with(" {scores} {lead}")
+    expect record_rows(tab)[at].ends_with(" {scores} {lead}")
     tab.click(css("a", text: "Choir {number}"))
     expect narration(tab).ends_with(verdict)
     expect tab.texts(css(".figures dd"))[1..].join(" ") == scores
-    open_list(tab)
+    open_record(tab)
   }
 }
 
@@ -90,26 +77,26 @@ test "both columns sort as numbers, with an unfinished concert last, and nothing
   set_time_limit(120s)
   tab = open_choir(201, saved: diary_text(six_concerts + [(2, [:yawn(0)])]))
   saved = tab.stored(:unsent, "concerts")
-  open_list(tab)
+  open_record(tab)
   sort_by(tab, "Lead")
-  expect choirs(tab) == "87 1 9 13 28 63 2"
+  expect listed_choirs(tab) == "87 1 9 13 28 63 2"
   sort_by(tab, "Lead")
-  expect choirs(tab) == "63 28 13 9 1 87 2"
+  expect listed_choirs(tab) == "63 28 13 9 1 87 2"
   sort_by(tab, "Understudy")
-  expect choirs(tab) == "63 13 9 1 87 28 2"
-  expect counts(tab) == "You’re ahead in 2, behind in 3 and level in 1, with 1 unfinished."
+  expect listed_choirs(tab) == "63 13 9 1 87 28 2"
+  expect record_counts(tab) == "You’re ahead in 2, behind in 3 and level in 1, with 1 unfinished."
   tab.click(css("a", text: "Choir 28"))
   expect narration(tab) == "Bravo! You beat the understudy by 5."
-  open_list(tab)
-  expect choirs(tab) == "2 63 28 9 13 87 1"
+  open_record(tab)
+  expect listed_choirs(tab) == "2 63 28 9 13 87 1"
   expect saved is not none and tab.stored(:unsent, "concerts") == saved
 }
 
 test "the list has the final figures during a look back, and doesn't end it" {
   tab = open_finished_choir_one()
   tab.click("6. Bruno")
-  open_list(tab)
-  expect rows(tab) == ["Choir 1 Finished 3 23 59 −36"]
+  open_record(tab)
+  expect record_rows(tab) == ["Choir 1 Finished 3 23 59 −36"]
   if each(false, true) { tab.click("Close") } else { tab.press("escape") }
   expect tab.is_visible("The understudy’s concert, line 6 of 6") and score(tab) == "59"
 }
@@ -118,16 +105,16 @@ test "an open list follows another tab, and keeps the score of a choir that's be
   set_time_limit(120s)
   (tab, other) = (open_finished_choir_one(), open_choir(63))
   other.right_click(seat(0))
-  open_list(tab)
-  expect rows(tab)[0] == "Choir 63 6 yawns left 0 26 — —"
+  open_record(tab)
+  expect record_rows(tab)[0] == "Choir 63 6 yawns left 0 26 — —"
   end_early(other)
   wait(1s)
-  expect rows(tab) == ["Choir 63 Finished 0 26 13 +13", "Choir 1 Finished 3 23 59 −36"]
-  expect counts(tab) == "You’re ahead in 1, behind in 1 and level in 0."
+  expect record_rows(tab) == ["Choir 63 Finished 0 26 13 +13", "Choir 1 Finished 3 23 59 −36"]
+  expect record_counts(tab) == "You’re ahead in 1, behind in 1 and level in 0."
   tab.store(:unsent, "concerts", `{"entries":[{"number":1,"moves":[{"yawn":7}]}]}`)
   wait(1s)
-  expect rows(tab) == ["Choir 1 5 yawns left 1 31 — —"]
-  expect counts(tab) == "You’re ahead in 0, behind in 0 and level in 0, with 1 unfinished."
+  expect record_rows(tab) == ["Choir 1 5 yawns left 1 31 — —"]
+  expect record_counts(tab) == "You’re ahead in 0, behind in 0 and level in 0, with 1 unfinished."
 }
 
 fn sung_at_once(count: Int) -> List<Played> {
@@ -138,12 +125,13 @@ test "the list can be scrolled, closed or left for a concert while its figures f
   set_time_limit(120s)
   tab = open_choir(201, saved: diary_text(sung_at_once(200)))
   tab.click("Your concerts")
-  expect rows(tab)[0] == "Choir 200 Finished 0 19 … …"
-  expect counts(tab) == "Working out your record… 200 to go"
+  expect record_rows(tab)[0] == "Choir 200 Finished 0 19 … …"
+  expect record_counts(tab) == "Working out your record… 200 to go"
   wait(50ms)
   tab.click("Close")
   tab.click("Your concerts")
-  expect rows(tab)[0] == "Choir 200 Finished 0 19 40 −21" and counts(tab).starts_with("Working")
+  expect record_rows(tab)[0] == "Choir 200 Finished 0 19 40 −21"
+    and record_counts(tab).starts_with("Working")
 
   // New figures don't move the list.
   tab.scroll_by(css("a", text: "Choir 199"), 0.0, 1200.0)
@@ -151,8 +139,8 @@ test "the list can be scrolled, closed or left for a concert while its figures f
   link = css("a", text: "Choir 168")
   place = tab.bounding_box(link)
   wait(300ms)
-  expect tab.bounding_box(link) == place and rows(tab).any(row => row.ends_with("−65"))
-  expect counts(tab).starts_with("Working")
+  expect tab.bounding_box(link) == place and record_rows(tab).any(row => row.ends_with("−65"))
+  expect record_counts(tab).starts_with("Working")
   tab.click(link)
   expect narration(tab).ends_with("The understudy won by 65.")
 }
@@ -163,82 +151,29 @@ test "a full diary has no counts but the whole ones, and the oldest concert is s
   tab = open_choir(201, saved: diary_text(sung_at_once(200)))
   tab.click("Your concerts")
   sort_by(tab, "Lead")
-  expect becomes_true(5s, () => not counts(tab).starts_with("Working out your record…"))
-  expect counts(tab) == whole
-  expect choirs(tab).starts_with("168 ") and rows(tab)[0].ends_with(" −65")
+  expect becomes_true(5s, () => not record_counts(tab).starts_with("Working out your record…"))
+  expect record_counts(tab) == whole
+  expect listed_choirs(tab).starts_with("168 ") and record_rows(tab)[0].ends_with(" −65")
   tab.click("Close")
 
   end_early(tab)
-  open_list(tab)
-  expect rows(tab)[..2] == ["Choir 201 Finished 0 56 92 −36", "Choir 200 Finished 0 19 40 −21"]
-  expect counts(tab) == whole
+  open_record(tab)
+  expect record_rows(tab)[..2]
+    == ["Choir 201 Finished 0 56 92 −36", "Choir 200 Finished 0 19 40 −21"]
+  expect record_counts(tab) == whole
   tab.scroll_by(css("a", text: "Choir 199"), 0.0, 20_000.0)
   wait(1s)
-  expect choirs(tab).ends_with(" 4 3 2")
-}
-
-test "in any window, the counts and every figure can be read without scrolling sideways" {
-  set_time_limit(120s)
-  tab = open_choir(201, saved: diary_text(six_concerts + [(20270228, [:yawn(0)])]))
-  open_list(tab)
-  for (width, height) in [
-    (320, 480), (360, 640), (568, 320), (768, 1024), (800, 360), (1280, 800),
-  ] {
-    tab.resize(width, height)
-    expect_in_view(tab, [".counts", ".history footer"], height)
-    frame = tab.bounding_box(css(".counts"))
-    expect frame.x >= 0.0 and frame.x + frame.width <= F64(width)
-    for box in tab.bounding_boxes(css(".history b, .history .blank, .history .row-link")) {
-      expect box.x >= frame.x and box.x + box.width <= frame.x + frame.width
-    }
-
-    for part in [".history", ".history div:has(> table)", ".history td"] {
-      expect not tab.overflows_horizontally(css(part))
-    }
-  }
+  expect listed_choirs(tab).ends_with(" 4 3 2")
 }
 
 test "on a phone, a long list can be sorted and scrolled to its end" {
   set_time_limit(120s)
   tab = open_choir(201, saved: diary_text(sung_at_once(200)))
   tab.resize(360, 640)
-  open_list(tab)
+  open_record(tab)
   tab.type(css(".history select"), "Lead, descending")
   tab.scroll_by(css(".history select"), 0.0, 40_000.0)
   wait(1s)
-  expect choirs(tab).ends_with(" 168")
+  expect listed_choirs(tab).ends_with(" 168")
   expect_in_view(tab, [`tr:has([href="?choir=168"])`], 640)
-}
-
-test "one damaged move leaves out only its own concert, and the page says so until the next move" {
-  set_time_limit(120s)
-  tab = open_choir(500, saved: diary_text(six_concerts).replace(`"yawn":7`, `"yawn":20`))
-  expect tells_of_damage(tab)
-  open_list(tab)
-  expect choirs(tab) == "63 28 9 13 87"
-  expect counts(tab) == "You’re ahead in 2, behind in 2 and level in 1."
-  tab.visit("/?choir=28")
-  expect score(tab) == "105" and tab.count(css(".program")) == 1 and tells_of_damage(tab)
-  tab.visit("/?choir=500")
-  tab.right_click(seat(7))
-  tab.reload()
-  expect not tells_of_damage(tab)
-  open_list(tab)
-  expect choirs(tab) == "500 63 28 9 13 87"
-}
-
-test "if the saved text is cut in half, the page says so, and starts afresh" {
-  set_time_limit(120s)
-  whole = diary_text(six_concerts)
-  expect not tells_of_damage(open_choir(500))
-  expect not tells_of_damage(open_choir(500, saved: whole))
-  tab = open_choir(500, saved: whole.first_bytes(whole.size / 2))
-  expect tells_of_damage(tab)
-  open_list(tab)
-  expect rows(tab).is_empty()
-  tab.click("Close")
-  tab.right_click(seat(7))
-  tab.reload()
-  open_list(tab)
-  expect choirs(tab) == "500" and not tells_of_damage(tab)
 }

@@ -1,7 +1,10 @@
 // From 320 pixels wide up, with touch or a mouse, nothing has to be scrolled sideways.
 import test_tabs { BrowserTab, becomes_true, css, wait }
 import ./game { Move }
-import ./page_helpers { diary_text, end_early, open_choir, seat, six_concerts, start_yawn }
+import ./page_helpers {
+  diary_text, end_early, expect_in_view, has_left, narration, open_choir, open_choir_one,
+  open_finished_choir_one, open_record, seat, six_concerts, start_yawn,
+}
 
 with test_tabs
 
@@ -127,4 +130,63 @@ test "on a narrow touch phone, the buttons are whole at the end, and with no pep
 
   tab.tap(seat(6))
   expect_whole_on_a_phone(tab, ["Make Amara yawn", "No peppermints left"])
+}
+
+test "the page fits a phone, and a finger can play it" {
+  set_time_limit(120s)
+  tab = open_choir_one()
+  tab.resize(360, 700)
+  tab.tap(seat(7))
+  expect narration(tab) == "If Alba yawns…" and has_left(tab, "6 yawns")
+  expect not tab.overflows_horizontally(css("html"))
+    and not tab.overflows_horizontally(css(".plaque"))
+  button = tab.bounding_box("Make Alba yawn")
+  expect button.y + button.height <= 700.0
+  tab.tap(seat(7))
+  expect has_left(tab, "5 yawns")
+}
+
+test "a button leads to the notes, and they fit any window" {
+  set_time_limit(120s)
+  tab = open_finished_choir_one()
+  for width in [320, 767, 768, 880, 1280] {
+    tab.resize(width, 640)
+    tab.click("Go over both concerts")
+    expect 0.0 <= tab.bounding_box(css(".player h2")).y < 300.0
+    expect not tab.overflows_horizontally(css("html"))
+    expect not tab.overflows_horizontally(css(".data-table"))
+  }
+}
+
+test "on a sideways tablet, the points passed up show without scrolling" {
+  set_time_limit(120s)
+  tab = open_choir(28, saved: diary_text(six_concerts), has_touch: each(true, false))
+  for (width, height) in [(1180, 820), (1280, 800), (1366, 1024)] {
+    tab.resize(width, height)
+    tab.click("Go over both concerts")
+    expect tab.texts(css(".player td:last-child")) == ["5.0", "3.0", "3.1", "7.9", "0.0"]
+    expect tab.texts(css(".understudy td:last-child")) == ["0.0", "0.0", "0.0", "0.0", "0.0"]
+    expect not tab.overflows_horizontally(css("html, .data-table"))
+  }
+}
+
+test "in any window, the counts and every figure can be read without scrolling sideways" {
+  set_time_limit(120s)
+  tab = open_choir(201, saved: diary_text(six_concerts + [(20270228, [:yawn(0)])]))
+  open_record(tab)
+  for (width, height) in [
+    (320, 480), (360, 640), (568, 320), (768, 1024), (800, 360), (1280, 800),
+  ] {
+    tab.resize(width, height)
+    expect_in_view(tab, [".counts", ".history footer"], height)
+    frame = tab.bounding_box(css(".counts"))
+    expect frame.x >= 0.0 and frame.x + frame.width <= F64(width)
+    for box in tab.bounding_boxes(css(".history b, .history .blank, .history .row-link")) {
+      expect box.x >= frame.x and box.x + box.width <= frame.x + frame.width
+    }
+
+    for part in [".history", ".history div:has(> table)", ".history td"] {
+      expect not tab.overflows_horizontally(css(part))
+    }
+  }
 }

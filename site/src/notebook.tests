@@ -2,8 +2,8 @@ import test_tabs { BrowserTab, css, wait }
 import ./choir { Seat }
 import ./helpers { six_yawners }
 import ./page_helpers {
-  diary_text, end_early, narration, open_choir, open_choir_one, open_finished_choir_one,
-  play_to_last_yawn, play_yawns, seat, six_concerts,
+  end_early, narration, open_choir, open_choir_one, open_finished_choir_one, play_to_last_yawn,
+  play_yawns, seat,
 }
 
 with test_tabs
@@ -131,28 +131,4 @@ test "the help explains luck and points passed up" {
   tab.click("How to play")
   expect tab.screen().contains("is the real change in score, less the forecast")
   expect tab.screen().contains("are the best choice’s forecast, less that of the choice made")
-}
-
-test "a button leads to the notes, and they fit any window" {
-  set_time_limit(120s)
-  tab = open_finished_choir_one()
-  for width in [320, 767, 768, 880, 1280] {
-    tab.resize(width, 640)
-    tab.click("Go over both concerts")
-    expect 0.0 <= tab.bounding_box(css(".player h2")).y < 300.0
-    expect not tab.overflows_horizontally(css("html"))
-    expect not tab.overflows_horizontally(css(".data-table"))
-  }
-}
-
-test "on a sideways tablet, the points passed up show without scrolling" {
-  set_time_limit(120s)
-  tab = open_choir(28, saved: diary_text(six_concerts), has_touch: each(true, false))
-  for (width, height) in [(1180, 820), (1280, 800), (1366, 1024)] {
-    tab.resize(width, height)
-    tab.click("Go over both concerts")
-    expect tab.texts(css(".player td:last-child")) == ["5.0", "3.0", "3.1", "7.9", "0.0"]
-    expect tab.texts(css(".understudy td:last-child")) == ["0.0", "0.0", "0.0", "0.0", "0.0"]
-    expect not tab.overflows_horizontally(css("html, .data-table"))
-  }
 }

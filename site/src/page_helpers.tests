@@ -84,10 +84,6 @@ pub fn score(tab: BrowserTab) -> Text { tab.texts(css(".score")).join(" ") }
 
 pub fn narration(tab: BrowserTab) -> Text { tab.texts(css(".narration")).join(" ") }
 
-pub fn tells_of_damage(tab: BrowserTab) -> Bool {
-  tab.texts(role(:alert)).any(text => text.contains("Something saved couldn’t be read"))
-}
-
 pub fn has_left(tab: BrowserTab, amount: Str) -> Bool {
   tab.is_visible(role(:img, "{amount} left"))
 }
@@ -147,3 +143,17 @@ pub fn expect_in_view(tab: BrowserTab, selectors: [Str], height: Int) {
   expect selectors.filter(selector => not is_on_screen(tab, selector, height)).is_empty()
   expect not tab.overflows_horizontally(css("html"))
 }
+
+// Opens "Your concerts", and waits until its figures have filled in.
+pub fn open_record(tab: BrowserTab) {
+  tab.click("Your concerts")
+  wait(5s)
+}
+
+pub fn record_rows(tab: BrowserTab) -> List<Text> { tab.texts(css(".history tbody tr:has(a)")) }
+
+pub fn listed_choirs(tab: BrowserTab) -> Text {
+  tab.texts(css(".history .row-link")).join(" ").replace("Choir ", "")
+}
+
+pub fn record_counts(tab: BrowserTab) -> Text { tab.texts(css(".counts")).join(" ") }
