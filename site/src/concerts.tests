@@ -1,8 +1,7 @@
-import json
 import test_tabs { BrowserTab, becomes_true, css, open_blank_tab, open_tab, role, wait }
 import ./helpers { first_dice }
 import ./page_helpers {
-  count_in_seats, dice, end_early, has_left, narration, open_choir, open_choir_one,
+  count_in_seats, diary_text, dice, end_early, has_left, narration, open_choir, open_choir_one,
   play_to_last_yawn, seat, start_yawn,
 }
 
@@ -165,31 +164,52 @@ test "at any hour, only that day's choir is called tonight's, and no game is int
   }
 }
 
-// A test's random numbers are the same on every run, and these are the first choirs that it draws.
-const draws: List<Int> = [601809, 546366]
+// A page seeds its random numbers from the test's, so with this every tab draws the same ones.
+type SameSeed {}
 
-// The notes' tables use up some of those numbers for their ids.
-const draws_after_notes: List<Int> = [935926, 196908]
-
-test "conducting another choir doesn't open one that's finished" {
-  tab = open_choir(draws_after_notes[0])
-  end_early(tab)
-  tab.click("Skip")
-  tab.click("Conduct another")
-  expect narration(tab) == "Choose a singer to reroll."
-  expect tab.address() == "/?choir={draws_after_notes[1]}"
+SameSeed is Random {
+  fn below(self, _n: Int) -> Int { 0 }
+  fn bytes(self, n: Int) -> List<u8> { List.filled(n, u8(1)) }
 }
 
-test "a new choir is the first to be drawn that's neither open nor in the diary" {
-  (open, known) = (each(1, draws[0]), each(2, draws[0]))
-  var diary = Diary()
-  expect diary.play(ChoirNumber(known), each(Move.yawn(7), Move.give_mint(7), Move.finish))
-  tab = open_choir(open)
-  tab.store(:unsent, "concerts", json.encode(diary))
-  drawn = if tab.count(css(".notes")) > 0 { draws_after_notes } else { draws }
+// Presses "New choir" twice in another browser, to learn what a tab is about to draw. What the page
+// shows may use up random numbers too, so both have to be at the same point in a concert.
+fn rehearse_draws(rehearsal: BrowserTab) -> List<ChoirNumber> {
+  List.filled_by(2, _ => {
+    rehearsal.click("New choir")
+    ChoirNumber(rehearsal.address().replace("/?choir=", "").to_int() else panic("it has a number"))
+  })
+}
+
+fn open_and_finish(number: Int, browser: Str = "tab") -> BrowserTab {
+  tab = open_choir(number, browser: browser)
+  end_early(tab)
+  tab.click("Skip")
+  tab
+}
+
+test "conducting another choir doesn't open one that's finished" with Random = SameSeed {} {
+  draws = rehearse_draws(open_and_finish(1, browser: "rehearsal"))
+  tab = open_and_finish(draws[0])
+  tab.click("Conduct another")
+  expect narration(tab) == "Choose a singer to reroll."
+  expect tab.address() == "/?choir={draws[1]}"
+}
+
+test "a new choir is the first to be drawn that's neither open nor in the diary"
+    with Random = SameSeed {} {
+  (is_open, is_known) = (each(false, true), each(false, true))
+  move = each(Move.yawn(7), Move.give_mint(7), Move.finish)
+
+  // Choirs 1 and 2 aren't drawn, so they can stand in for the first draw.
+  stand_in: ChoirNumber = if is_open and is_known { 1 } else { 2 }
+  draws =
+    rehearse_draws(open_choir(1, saved: diary_text([(stand_in, [move])]), browser: "rehearsal"))
+  open = if is_open { draws[0] } else { 1 }
+  known = if is_known { draws[0] } else { 2 }
+  tab = open_choir(open, saved: diary_text([(known, [move])]))
   tab.click("New choir")
-  expected = if drawn[0] == open or drawn[0] == known { drawn[1] } else { drawn[0] }
-  expect tab.address() == "/?choir={expected}"
+  expect tab.address() == "/?choir={if is_open or is_known { draws[1] } else { draws[0] }}"
 }
 
 test "concerts that an earlier version saved are carried on" {
