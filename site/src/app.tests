@@ -1,7 +1,8 @@
 import test_tabs { css, wait }
 import ./helpers { first_dice }
 import ./page_helpers {
-  count_in_seats, dice, has_left, narration, open_choir_one, risks, score, seat, start_yawn,
+  average, count_in_seats, dice, has_left, narration, open_choir_one, risks, score, seat,
+  start_yawn,
 }
 
 with test_tabs
@@ -110,7 +111,7 @@ test "the shading and the figures are those of the chosen singer" {
 
   // After a 4, Sunny's roll gives 4, 14, 7, 10, 7 or 14 in place of 7, which is about 2.3 more.
   expect changes[3].starts_with("+2.")
-  expect tab.texts(css(".outlook p b")) == ["+2.2"]
+  expect average(tab) == "+2.2"
 }
 
 test "the shading follows the pointer, and goes back to the chosen singer" {

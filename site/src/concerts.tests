@@ -2,7 +2,7 @@ import test_tabs { BrowserTab, becomes_true, css, open_blank_tab, open_tab, role
 import ./helpers { first_dice }
 import ./page_helpers {
   count_in_seats, diary_text, dice, end_early, has_left, narration, open_choir, open_choir_one,
-  play_to_last_yawn, seat, start_yawn,
+  play_to_last_yawn, score, seat, start_yawn,
 }
 
 with test_tabs
@@ -18,9 +18,15 @@ test "the page opens on the choir for the player's own date" {
 }
 
 test "an address that names no choir says so" {
-  tab = open_tab("/?choir=banana")
+  tab = open_tab("/?choir={each("banana", "0", "100000000")}")
   expect tab.texts(role(:alert)) == ["There’s no choir with that number, so here is tonight’s."]
   expect tab.is_visible("Tonight’s choir")
+}
+
+test "the highest number has a choir" {
+  tab = open_choir(99_999_999)
+  expect dice(tab) == "66113 12453 52611 23344" and score(tab) == "41"
+  expect tab.count(role(:alert)) == 0
 }
 
 test "a reload in the middle of a yawn neither loses it nor takes it back" {

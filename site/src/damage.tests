@@ -160,6 +160,16 @@ test "damage to an earlier version's diary doesn't matter once there's a newer o
   expect_to_carry_on(tab, diary_text(six_concerts), six_concerts)
 }
 
+test "an earlier version's diary stands in for a newer one that can't be read at all" {
+  tab = open_choir(500, saved: "[nonsense")
+  tab.store(:local, "concerts", diary_text(six_concerts))
+  tab.reload()
+  expect tells_of_damage(tab)
+  tab.right_click(seat(7))
+  expect tab.stored(:unsent, "concerts") == diary_text(six_concerts + [(500, [:give_mint(7)])])
+  expect not tells_of_damage(tab) and tab.stored(:unsent, "concerts.unread") == "[nonsense"
+}
+
 test "damage that comes while a yawn is playing stops it only if it's to that concert" {
   is_to_this_one = each(true, false)
   tab = open_choir_one()
@@ -169,4 +179,13 @@ test "damage that comes while a yawn is playing stops it only if it's to that co
   tab.store(:unsent, "concerts", `{"entries":[` + entries + "]}")
   expect narration(tab)
     == if is_to_this_one { "Choose a singer to reroll." } else { "Bruno yawns…" }
+}
+
+test "a wrong address is reported before the damage, and still is after a move" {
+  no_choir = "There’s no choir with that number, so here is tonight’s."
+  left_out = "Something saved couldn’t be read, and has been left out of your concerts."
+  tab = open_choir(each(0, 100_000_000), saved: "[nonsense")
+  expect tab.texts(role(:alert)) == [no_choir, left_out]
+  tab.right_click(seat(7))
+  expect tab.texts(role(:alert)) == [no_choir]
 }

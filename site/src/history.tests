@@ -1,4 +1,5 @@
 import test_tabs { BrowserTab, becomes_true, css, wait }
+import ./choir { Seat }
 import ./game { ChoirNumber, Move }
 import ./helpers { final_dice, six_yawners }
 import ./page_helpers {
@@ -90,6 +91,29 @@ test "both columns sort as numbers, with an unfinished concert last, and nothing
   open_record(tab)
   expect listed_choirs(tab) == "2 63 28 9 13 87 1"
   expect saved is not none and tab.stored(:unsent, "concerts") == saved
+}
+
+test "each kind of verdict comes at its own lead, and the list sorts by the longest chain" {
+  set_time_limit(120s)
+  tab = open_choir_one()
+  concerts: List<(Int, List<Seat>, Str, Str)> = [
+    (47, [13], "50 30", "A standing ovation! You beat the understudy by 20."),
+    (13, [5, 6], "46 27", "Bravo! You beat the understudy by 19."),
+    (1, [4], "40 59", "Polite applause. The understudy won by 19."),
+    (2, [], "31 51", "The audience has nodded off. The understudy won by 20."),
+  ]
+  for (number, yawners, scores, verdict) in concerts {
+    tab.visit("/?choir={number}")
+    play_yawns(tab, yawners)
+    end_early(tab)
+    tab.click("Skip")
+    expect tab.texts(css(".figures dd"))[1..].join(" ") == scores and narration(tab) == verdict
+  }
+
+  open_record(tab)
+  expect listed_choirs(tab) == "2 1 13 47"
+  sort_by(tab, "Longest chain")
+  expect listed_choirs(tab) == "2 47 1 13"
 }
 
 test "the list has the final figures during a look back, and doesn't end it" {

@@ -2,7 +2,8 @@ import random
 import test_tabs { BrowserTab, css, role, wait }
 import ./cast
 import ./page_helpers {
-  count_in_seats, dice, has_left, narration, open_choir, open_choir_one, score, seat, start_yawn,
+  average, count_in_seats, dice, has_left, narration, open_choir, open_choir_one, score, seat,
+  start_yawn,
 }
 
 with test_tabs
@@ -144,7 +145,7 @@ test "the pointer can reach a singer during a yawn, and then P and Y act on them
   wait(5s)
   expect score(tab) == "31"
   tab.point_at(seat(12), 30.0, 40.0)
-  expect narration(tab) == "If Toby yawns…" and tab.texts(css(".outlook p b")) == ["−2.4"]
+  expect narration(tab) == "If Toby yawns…" and average(tab) == "−2.4"
   tab.press("p")
   expect count_in_seats(tab, ".peppermint") == "00000 00000 00100 00000"
   expect has_left(tab, "2 peppermints")
@@ -168,6 +169,42 @@ test "P protects the singer who has just yawned, but not while she's yawning, an
   expect has_left(tab, "5 yawns") and has_left(tab, "3 peppermints")
   tab.press("p")
   expect count_in_seats(tab, ".peppermint") == "00000 00100 00000 00000"
+}
+
+test "P goes to the chosen singer, until the pointer that rests on another moves" {
+  set_time_limit(120s)
+  tab = open_with_pointer_on(12)
+  for key in ["up", "p"] { tab.press(key) }
+  expect count_in_seats(tab, ".peppermint") == "00000 00100 00000 00000"
+  tab.press("end")
+  expect narration(tab) == "If Agnes yawns…" and tab.is_visible("Make Agnes yawn")
+  tab.press("home")
+  expect narration(tab) == "If Ada yawns…" and tab.is_visible("Make Ada yawn")
+  tab.point_at(seat(12), 30.0, 40.0)
+  expect narration(tab) == "If Toby yawns…"
+  tab.press("p")
+  expect count_in_seats(tab, ".peppermint") == "00000 00100 00100 00000"
+}
+
+test "pointing at a protected singer leaves Y with the chosen one" {
+  tab = open_choir_one()
+  tab.right_click(seat(12))
+  tab.click(seat(7))
+  tab.hover(seat(12))
+  expect narration(tab) == "If Alba yawns…"
+  tab.press("y")
+  expect narration(tab) == "Alba yawns…"
+}
+
+test "a pointer that came to rest during a yawn is enough for P, but not for Y" {
+  tab = open_choir_one()
+  start_yawn(tab, 7)
+  tab.hover(seat(12))
+  wait(5s)
+  tab.press("y")
+  expect narration(tab).starts_with("Alba rolled a 5") and has_left(tab, "5 yawns")
+  tab.press("p")
+  expect count_in_seats(tab, ".peppermint") == "00000 00000 00100 00000"
 }
 
 type Happening =

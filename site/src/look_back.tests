@@ -1,9 +1,9 @@
 import test_tabs { BrowserTab, becomes_true, css, wait }
 import ./helpers { final_dice, first_dice, six_yawners }
 import ./page_helpers {
-  choir_shown, count_in_seats, dice, end_early, expect_honest_forecast, expect_in_view, has_left,
-  narration, open_choir, open_choir_one, open_finished_choir_one, play_to_last_yawn, play_yawns,
-  risks, score, seat, start_yawn,
+  average, choir_shown, count_in_seats, dice, end_early, expect_honest_forecast, expect_in_view,
+  has_left, narration, open_choir, open_choir_one, open_finished_choir_one, play_to_last_yawn,
+  play_yawns, risks, score, seat, start_yawn,
 }
 import ./choir { Seat }
 
@@ -15,8 +15,6 @@ const nobody = "00000 00000 00000 00000"
 fn line(whose: Str, number: Int) -> Text { css(".{whose} tbody tr:nth-child({number}) button") }
 
 fn heading(tab: BrowserTab) -> Text { tab.texts(css(".bookmark")).join(" ") }
-
-fn average(tab: BrowserTab) -> Text { tab.texts(css(".outlook p b")).join(" ") }
 
 fn expect_final_chord(tab: BrowserTab) {
   expect dice(tab) == final_dice and score(tab) == "23" and has_left(tab, "0 yawns")

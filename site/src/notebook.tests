@@ -2,8 +2,8 @@ import test_tabs { BrowserTab, css, wait }
 import ./choir { Seat }
 import ./helpers { six_yawners }
 import ./page_helpers {
-  end_early, narration, open_choir, open_choir_one, open_finished_choir_one, play_to_last_yawn,
-  play_yawns, seat,
+  average, end_early, narration, open_choir, open_choir_one, open_finished_choir_one,
+  play_to_last_yawn, play_yawns, seat,
 }
 
 with test_tabs
@@ -107,7 +107,7 @@ test "a forecast that's halfway between two tenths is noted as it showed" {
   (number, yawner, shown) = each((9, 3, "+3.5"), (14, 8, "+2.0"), (20, 7, "−4.0"))
   tab = open_choir(number)
   tab.click(seat(yawner))
-  expect tab.texts(css(".outlook p b")) == [shown]
+  expect average(tab) == shown
   tab.click(seat(yawner))
   wait(30s)
   end_early(tab)

@@ -84,6 +84,9 @@ pub fn score(tab: BrowserTab) -> Text { tab.texts(css(".score")).join(" ") }
 
 pub fn narration(tab: BrowserTab) -> Text { tab.texts(css(".narration")).join(" ") }
 
+// The forecast's average change, as the podium writes it.
+pub fn average(tab: BrowserTab) -> Text { tab.texts(css(".outlook p b")).join(" ") }
+
 pub fn has_left(tab: BrowserTab, amount: Str) -> Bool {
   tab.is_visible(role(:img, "{amount} left"))
 }
