@@ -6,6 +6,7 @@ import worker
 import widgets/dialog
 import widgets/shortcuts
 import widgets/toasts
+import ./address
 import ./chart { Chart }
 import ./concerts
 import ./diary
@@ -61,7 +62,7 @@ view Page() {
   >
     <Header/>
     <div class="alerts">
-      if concerts.is_address_wrong {
+      if address.is_wrong {
         <p class="alert" role="alert">"There’s no choir with that number, so here is tonight’s."</p>
       }
       if concerts.is_damaged {
@@ -95,7 +96,7 @@ view Header() {
   <header>
     <hgroup>
       <h1>"Contagious Dice"</h1>
-      <p>{concerts.title(concerts.number)}</p>
+      <p>{address.title(address.number)}</p>
     </hgroup>
     <div class="tools">
       <Tool label="How to play" icon={icons.circle_question_mark} on.click={@shows_help = true}/>

@@ -1,11 +1,9 @@
-// Which concert is open: the one in the address, or else that of the day on which the page loaded.
-// Moves are saved as they're made, so a reload can neither lose a game nor take back a bad roll.
-import browser
-import router
+// The concerts that are saved in this browser, and the one that's open. Moves are saved as they're
+// made, so a reload can neither lose a game nor take back a bad roll.
 import storage
-import time
 import worker
-import ./diary { Diary, choir_for, parse_number }
+import ./address
+import ./diary { Diary }
 import ./game { ChoirNumber, Game, Move }
 import ./notes { Notes }
 import ./show
@@ -36,25 +34,8 @@ pub table Conductor | subject: Str     | concert_title: Str {
   understudy        | "The understudy" | "The understudy’s concert"
 }
 
-pub var tonight = choir_for(local_date())
-
-// It's fixed when the page loads, so that midnight doesn't interrupt a game.
-var default_choir = @tonight
-
-// One long sleep would wake late on a device that has itself been asleep.
-task follow_the_date {
-  loop {
-    await sleep(1m)
-    @tonight = choir_for(local_date())
-  }
-}
-
-live asked_for: ChoirNumber? = parse_number(router.query("choir") else "")
-
-pub live is_address_wrong = router.query("choir") is not none and @asked_for is none
-pub live number: ChoirNumber = @asked_for else @default_choir
 pub live played = @saved.value.numbers()
-pub live current: Game = as_saved(@number)
+pub live current: Game = as_saved(address.number)
 live rival: Game? = understudy.concert_beside(@current)
 pub live rival_score: Int? = @rival?.score()
 
@@ -104,12 +85,10 @@ fn score_on_this_thread(concert: Game) -> understudy.Score? {
   understudy.score_beside(concert)
 }
 
-fn local_date() -> time.Date { time.date(Clock.now() + 1m * Window.utc_offset_minutes()) }
-
 pub fn as_saved(of: ChoirNumber) -> Game { @saved.value.concert(of) }
 
 pub fn play(move: Move) -> Bool {
-  open = @number
+  open = address.number
   copied = copy_damaged_text()
   @was_damaged = @is_damaged
   @saved.change(it => {
@@ -127,17 +106,4 @@ fn copy_damaged_text() -> Text? {
   if Storage.set(:unsent, "concerts.unread", text) { text } else { none }
 }
 
-pub fn open_new_choir() {
-  var drawn = @number
-  while drawn == @number or @played.has(drawn) { drawn = ChoirNumber(1 + Random.below(999_999)) }
-
-  router.push("?choir={drawn}")
-}
-
-pub fn link() -> Text {
-  "{window.location.origin}{window.location.pathname}?choir={@number}"
-}
-
-pub fn title(of: ChoirNumber) -> Text {
-  if of == @tonight { "Tonight’s choir" } else { "Choir {of}" }
-}
+pub fn open_new_choir() { address.open_new_choir(@played) }

@@ -1,7 +1,6 @@
 // The concerts that have been played in this browser. Only the moves are kept, and a game is
 // rebuilt by playing them again, so no saved text can produce a game that breaks the rules.
 import json { Json }
-import time { Date }
 import ./game { ChoirNumber, Game, Move, after_move, after_moves, replay }
 
 const most_entries = 200
@@ -75,10 +74,3 @@ pub fn Diary.play(edit self, number: ChoirNumber, move: Move) -> Bool {
   @entries.truncate(most_entries)
   true
 }
-
-// Each date has a choir of its own, such as 20270108.
-pub fn choir_for(date: Date) -> ChoirNumber {
-  ChoirNumber(date.year * 10_000 + date.month * 100 + date.day)
-}
-
-pub fn parse_number(text: Str) -> ChoirNumber? { ChoirNumber.of(try text.to_int()) }

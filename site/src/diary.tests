@@ -32,6 +32,3 @@ test "concerts that are saved and read back match games that never were" (steps:
     for i, game in games { expect diary.concert(ChoirNumber(i + 1)) == game }
   }
 }
-
-expect choir_for(Date { year: 2027, month: 1, day: 8 }) == 20270108
-expect ["0", "-1", "100000000", "seven", ""].all(text => parse_number(text) is none)

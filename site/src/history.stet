@@ -1,6 +1,7 @@
 // The concerts that have been played in this browser, to compare or go back to.
 import extra/data_table
 import widgets/dialog
+import ./address
 import ./concerts
 import ./record { Line }
 import ./words
@@ -16,7 +17,7 @@ pub view History(on.close) {
   ]
   live listed = concerts.played.map(number => concerts.as_saved(number))
   live lines = @listed.map(concert => {
-    record.line_for(concert, concerts.title(concert.number), concerts.known_rival_score(concert))
+    record.line_for(concert, address.title(concert.number), concerts.known_rival_score(concert))
   })
 
   live table = data_table.table(@lines, line => "{line.number}", @columns, is_paged: false)
@@ -54,7 +55,7 @@ pub view History(on.close) {
       }
     </data_table.Table>
     <footer>
-      <a class="button" href="?choir={concerts.tonight}" on.click={on.close()}>
+      <a class="button" href="?choir={address.tonight}" on.click={on.close()}>
         "Go to tonight’s choir"
       </a>
       <button class="primary" on.click={on.close()}>"Close"</button>

@@ -1,12 +1,13 @@
 // What's said once the concert is over: how the score compares, and what to do next.
 import icons { Icon }
 import widgets/toasts
+import ./address
 import ./concerts
 import ./game { Game }
 
 pub view Review() {
   <dl class="figures">
-    <div><dt>"As dealt"</dt><dd>{Game(concerts.number).score()}</dd></div>
+    <div><dt>"As dealt"</dt><dd>{Game(address.number).score()}</dd></div>
     <div class="yours"><dt>"You"</dt><dd>{concerts.current.score()}</dd></div>
     <div><dt>"The understudy"</dt><dd>{concerts.rival_score else 0}</dd></div>
   </dl>
@@ -30,7 +31,7 @@ fn go_to_notes() {
 action copy_challenge() {
   skip if running
 
-  link = concerts.link()
+  link = address.link()
   challenge = "I scored {concerts.current.score()} in Contagious Dice. Can you beat that with the same choir? {link}"
   if await Clipboard.write(challenge) {
     toasts.show("Your score and a link to this choir were copied.", kind: :success)

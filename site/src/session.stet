@@ -1,5 +1,6 @@
 // What the player is doing, and what the stage is showing.
 import widgets/dialog
+import ./address
 import ./choir { Seat }
 import ./concerts { Conductor }
 import ./forecast { Forecast }
@@ -88,7 +89,7 @@ pub fn pointer_moves(seat: Seat, is_arriving: Bool) {
 }
 
 task clear_stage_for_new_choir {
-  restart on concerts.number
+  restart on address.number
 
   clear_stage()
 }
