@@ -9,7 +9,7 @@ limits site
   only site/src/diary, site/src/understudy may use site/src/game.Game.play
   only site/src/diary may use site/src/game.replay
   only site/src/concerts may use site/src/diary.Diary.play, site/src/diary.Diary.concert
-  only site/src/concerts may use site/src/understudy.stet
+  only site/src/results may use site/src/understudy.stet
   only site/src/game, site/src/forecast may use random
 
   // Code that can decode a diary can make up its moves.

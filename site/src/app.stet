@@ -16,6 +16,7 @@ import ./history { History }
 import ./keys { Shortcut }
 import ./notebook { Notebook }
 import ./podium { Podium }
+import ./results
 import ./review { Review }
 import ./scoreboard { Scoreboard }
 import ./session
@@ -45,7 +46,7 @@ claim never uses random.stream except [game.real_rolls]
 // The server may never answer. So the page makes no request of its own, and only one function,
 // which gives up in time, waits for a worker's script.
 claim never uses network
-claim never uses worker.Workers except [concerts.score_from_worker]
+claim never uses worker.Workers except [results.score_from_worker]
 
 var shows_help = false
 var shows_history = false

@@ -4,6 +4,7 @@ import widgets/dialog
 import ./address
 import ./concerts
 import ./record { Line }
+import ./results
 import ./words
 
 pub view History(on.close) {
@@ -17,7 +18,7 @@ pub view History(on.close) {
   ]
   live listed = concerts.played.map(number => concerts.as_saved(number))
   live lines = @listed.map(concert => {
-    record.line_for(concert, address.title(concert.number), concerts.known_rival_score(concert))
+    record.line_for(concert, address.title(concert.number), results.known_rival_score(concert))
   })
 
   live table = data_table.table(@lines, line => "{line.number}", @columns, is_paged: false)
@@ -25,7 +26,7 @@ pub view History(on.close) {
   task fill_in {
     restart on @listed
 
-    for concert in copy @listed { await concerts.work_out_rival_score(concert) }
+    for concert in copy @listed { await results.work_out_rival_score(concert) }
   }
 
   <dialog.Dialog class="history" aria-label="Your concerts" on.close={on.close()}>

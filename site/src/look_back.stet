@@ -1,7 +1,7 @@
 // The top of the podium during a look back: which line it is, and the way to the others.
 import icons { Icon }
-import ./concerts
 import ./notes { Line }
+import ./results
 import ./session { Bookmark }
 import ./words
 
@@ -25,7 +25,7 @@ fn bring_into_view() {
 
 // The buttons come before all that changes in size, so that they stay under a finger.
 pub view LookBack(place: Bookmark, line: Line) {
-  live line_count = concerts.notes_of(place.conductor)?.lines.size else 0
+  live line_count = results.notes_of(place.conductor)?.lines.size else 0
   live judgment = line.judgment
 
   <h2 class="bookmark" aria-live="polite">

@@ -1,9 +1,9 @@
 // The notes on both concerts, as two tables.
 import fields
 import extra/data_table
-import ./concerts { Conductor }
 import ./look_back
 import ./notes { Notes }
+import ./results { Conductor }
 import ./session { Bookmark }
 import ./words
 
@@ -14,7 +14,7 @@ Row is fields.Fields
 pub view Notebook() {
   <div id="notebook" class="notebook" tabindex="-1">
     for conductor in Conductor.all {
-      if concerts.notes_of(conductor) is some(found) {
+      if results.notes_of(conductor) is some(found) {
         <Sheet conductor={conductor} notes={found}/>
       }
     }

@@ -5,6 +5,7 @@ import ./concerts
 import ./look_back { LookBack }
 import ./outlook { Outlook }
 import ./program { Program }
+import ./results
 import ./session
 import ./show
 import ./words
@@ -45,15 +46,15 @@ live narration: Text = match show.scene {
 }
 
 live comparison: Text = if show.scene == :still
-    and concerts.own_notes is some(own)
-    and concerts.rival_notes is some(rival) {
+    and results.own_notes is some(own)
+    and results.rival_notes is some(rival) {
   words.comparison(own, rival)
 } else {
   ""
 }
 
 fn prompt() -> Text {
-  if concerts.rival_score is some(rival) { return words.verdict(concerts.current.score() - rival) }
+  if results.rival_score is some(rival) { return words.verdict(concerts.current.score() - rival) }
   if session.considered is some(seat) { return about(seat) }
   if session.trail is some(trail) {
     words.summary(trail.chain)

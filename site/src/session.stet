@@ -2,11 +2,12 @@
 import widgets/dialog
 import ./address
 import ./choir { Seat }
-import ./concerts { Conductor }
+import ./concerts
 import ./forecast { Forecast }
 import ./game { Move, mint_count, yawn_count }
 import ./notes { Line }
 import ./playback { Playback }
+import ./results { Conductor }
 import ./shading
 import ./show { Cue }
 import ./sound
@@ -160,7 +161,7 @@ fn start_show(cue: Cue) {
   show.start(cue, concerts.current)
 }
 
-pub fn line_at(place: Bookmark) -> Line? { concerts.notes_of(place.conductor)?.lines.get(place.at) }
+pub fn line_at(place: Bookmark) -> Line? { results.notes_of(place.conductor)?.lines.get(place.at) }
 
 // Does nothing if there's no such line.
 pub fn look_back(place: Bookmark) {
