@@ -2,6 +2,7 @@
 // made, so a reload can neither lose a game nor take back a bad roll.
 import storage
 import ./address
+import ./damage
 import ./diary { Diary }
 import ./game { ChoirNumber, Game, Move }
 import ./show
@@ -18,36 +19,18 @@ live saved = storage.slot(
   on.outside_change: show.clear_unless_about(@current),
 )
 
-// As it was before the latest move. If that couldn't be saved, the damage is still in storage.
-var was_damaged = false
+live keeper = damage.keeper(@saved, @old_diary)
 
-pub live is_damaged = @saved.value.damaged_text is not none
-  or @saved.is_unreadable
-  or (@saved.found is none and @old_diary.is_unreadable)
-  or (@saved.has_failed and @was_damaged)
-
+pub live is_damaged = @keeper.is_reported
 pub live played = @saved.value.numbers()
 pub live current: Game = as_saved(address.number)
 
 pub fn as_saved(of: ChoirNumber) -> Game { @saved.value.concert(of) }
 
+// Returns false if the rules don't allow the move.
 pub fn play(move: Move) -> Bool {
   open = address.number
-  copied = copy_damaged_text()
-  @was_damaged = @is_damaged
-  @saved.change(it => {
-    if not it.play(open, move) { return false }
-    if it.damaged_text == copied { it.damaged_text = none }
-    true
-  })
-}
-
-// Puts it where the slot itself puts a text that it can't read at all. It's none if there's no
-// damage, or no room.
-fn copy_damaged_text() -> Text? {
-  @saved.read_again()
-  text = try @saved.value.damaged_text
-  if Storage.set(:unsent, "concerts.unread", text) { text } else { none }
+  @keeper.save(it => it.play(open, move))
 }
 
 pub fn open_new_choir() { address.open_new_choir(@played) }

@@ -1,5 +1,6 @@
-// The concerts that have been played in this browser. Only the moves are kept, and a game is
-// rebuilt by playing them again, so no saved text can produce a game that breaks the rules.
+// The concerts that have been played in this browser, and how they're read from a saved text. A
+// concert is kept as its choir's number and its moves, and rebuilt by playing them again, so no
+// text can produce a game that breaks the rules.
 import json { Json }
 import ./game { ChoirNumber, Game, Move, after_move, after_moves, replay }
 
@@ -12,7 +13,7 @@ pub Entry is Json
 // make up a list of moves can see the rolls that it leads to.
 pub type Diary {
   entries: List<Entry> = [],
-  // The saved text, if a concert in it couldn't be read. It stays here until there's another copy.
+  // The whole saved text, if a concert in it couldn't be read, until damage.stet has backed it up.
   pub damaged_text: Text? = none,
 }
 
