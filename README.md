@@ -83,7 +83,7 @@ These are **proved,** for every choir and every roll. They're about what the gam
 
 **Checked by the compiler:** the forecast, the judging of a choice and the understudy's choice of move never call the function that makes the real rolls. Only diary.stet and the understudy can play a game, and only diary.stet can build a diary's entries. While the page runs, only the real rolls start a seeded generator, and only a move or the mute button writes to Stet's storage. The page makes no request of its own, and only `results.score_from_worker` waits for a worker. These limits are in package.stet and at the top of app.stet. They trust game.stet, diary.stet, understudy.stet, `concerts.play` and `sound.toggle`, so code that's added there could still see the rolls to come. So could code that works out the generator's numbers by hand.
 
-**Where the proofs stop.** They don't rule out a panic or a hang, and those about the show rely on Stet's experimental model of a page. Nor do they say that the page hands the rules the right concert, move, line or step of a chain, or that it starts the show. That's the work of concerts.stet, session.stet and history.stet, and it's only tested. The tests play whole concerts on the page, and compare each step of every yawn and of the replay with the rules' own answer. They also check that every singer's forecast follows from what's on the stage, before each of one concert's six yawns and in one look back.
+**Where the proofs stop.** They don't rule out a panic or a hang, and those about the show rely on Stet's experimental model of a page. Nor do they say that the page hands the rules the right concert, move, line or step of a chain, or that it starts the show. That's the work of concerts.stet, session.stet, aim.stet, actions.stet and history.stet, and it's only tested. The tests play whole concerts on the page, and compare each step of every yawn and of the replay with the rules' own answer. They also check that every singer's forecast follows from what's on the stage, before each of one concert's six yawns and in one look back.
 
 **Also only tested:**
 

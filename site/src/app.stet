@@ -6,7 +6,9 @@ import worker
 import widgets/dialog
 import widgets/shortcuts
 import widgets/toasts
+import ./actions
 import ./address
+import ./aim
 import ./chart { Chart }
 import ./concerts
 import ./diary
@@ -86,9 +88,9 @@ view Page() {
 
 fn run(shortcut: Shortcut) {
   match shortcut {
-    :yawn => session.yawn(session.considered else return)
-    :mint => session.toggle_mint_by_key()
-    :let_go => session.let_go()
+    :yawn => actions.yawn(aim.yawn_key_target() else return)
+    :mint => actions.toggle_mint(aim.mint_key_target() else return)
+    :let_go => aim.let_go()
     :help => @shows_help = true
   }
 }
@@ -125,12 +127,12 @@ view Wings() {
     <Podium/>
     if not session.shows_program {
       <Chart choir={session.on_stage}/>
-      <button disabled={not session.can_move} on.click={session.finish_early()}>
+      <button disabled={not session.can_move} on.click={actions.finish_early()}>
         "Sing the final chord now"
       </button>
     } else if session.shows_review {
       if session.is_looking_back and not concerts.current.chains.is_empty() {
-        <button on.click={session.replay()}>
+        <button on.click={actions.replay()}>
           <Icon name={icons.play}/>"Replay your longest chain"
         </button>
       }

@@ -114,16 +114,6 @@ test "the shading and the figures are those of the chosen singer" {
   expect average(tab) == "+2.2"
 }
 
-test "the shading follows the pointer, and goes back to the chosen singer" {
-  tab = open_choir_one()
-  tab.click(seat(0))
-  shaded = risks(tab)
-  tab.hover(seat(19))
-  expect narration(tab) == "If Bram yawns…" and risks(tab) != shaded
-  tab.hover("Make Sasha yawn")
-  expect narration(tab) == "If Sasha yawns…" and risks(tab) == shaded
-}
-
 test "looking at every forecast doesn't change the real rolls" {
   tab = open_choir_one()
   for number in 0..20 { tab.click(seat(number)) }
@@ -151,14 +141,6 @@ test "the chart gives each harmony's points, and marks the rows that have it" {
 test "random presses break nothing" {
   set_time_limit(120s)
   open_choir_one().run_random_steps(60)
-}
-
-test "a right-click's peppermint shows at once in the chosen singer's forecast" {
-  tab = open_choir_one()
-  tab.click(seat(0))
-  expect risks(tab).any(((number, _)) => number == 1)
-  tab.right_click(seat(1))
-  expect narration(tab) == "If Sasha yawns…" and risks(tab).all(((number, _)) => number != 1)
 }
 
 // In choir 26, Alba rolls a 6, and has a 6 to her left and another below her.

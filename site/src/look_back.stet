@@ -1,5 +1,6 @@
 // The top of the podium during a look back: which line it is, and the way to the others.
 import icons { Icon }
+import ./actions
 import ./notes { Line }
 import ./results
 import ./session { Bookmark }
@@ -7,12 +8,12 @@ import ./words
 
 // The notes are below the stage, so pressing a line has to bring the player up to it.
 pub fn open(place: Bookmark) {
-  session.look_back(place)
+  actions.look_back(place)
   bring_into_view()
 }
 
 fn close() {
-  session.stop_looking_back()
+  actions.stop_looking_back()
   bring_into_view()
 }
 
@@ -42,7 +43,7 @@ pub view LookBack(place: Bookmark, line: Line) {
       icon={icons.chevron_right}
       to={Bookmark { ..place, at: place.at + 1 }}
     />
-    <button class="primary" disabled={line.chain is none} on.click={session.play_recalled_chain()}>
+    <button class="primary" disabled={line.chain is none} on.click={actions.play_recalled_chain()}>
       "Play the chain"
     </button>
     <button class="return" on.click={close()}>"Back to your final chord"</button>
@@ -60,7 +61,7 @@ view Step(label: Str, icon: icons.Drawing, to: Bookmark) {
     class="step"
     aria-label={label}
     aria-disabled={session.line_at(to) is none}
-    on.click={session.look_back(to)}
+    on.click={actions.look_back(to)}
   >
     <Icon name={icon}/>
   </button>

@@ -1,4 +1,6 @@
 // The conductor's podium, which says what's going on and has the buttons.
+import ./actions
+import ./aim
 import ./cast
 import ./choir { Seat }
 import ./concerts
@@ -23,14 +25,14 @@ pub view Podium() {
     }
     <p class="narration" role="status">{@narration}</p>
     if session.is_looking_back {
-      if session.outlook is some(forecast) { <Outlook forecast={forecast}/> }
+      if aim.outlook is some(forecast) { <Outlook forecast={forecast}/> }
     } else if session.shows_program {
       <p class="comparison">{@comparison}</p>
       <Program/>
     } else {
-      if session.outlook is some(forecast) {
+      if aim.outlook is some(forecast) {
         <Outlook forecast={forecast}/>
-      } else if session.trail is none and session.considered is none {
+      } else if aim.trail is none and aim.considered is none {
         <Hint/>
       }
       <Moves/>
@@ -55,22 +57,18 @@ live comparison: Text = if show.scene == :still
 
 fn prompt() -> Text {
   if results.rival_score is some(rival) { return words.verdict(concerts.current.score() - rival) }
-  if session.considered is some(seat) { return about(seat) }
-  if session.trail is some(trail) {
-    words.summary(trail.chain)
-  } else {
-    "Choose a singer to reroll."
-  }
+  if aim.considered is some(seat) { return about(seat) }
+  if aim.trail is some(trail) { words.summary(trail.chain) } else { "Choose a singer to reroll." }
 }
 
 fn recollection() -> Text {
-  if session.trail is some(trail) and session.bookmark is some(place) {
+  if aim.trail is some(trail) and session.bookmark is some(place) {
     return words.summary(trail.chain, conductor: place.conductor.subject)
   }
 
-  seat = session.considered else return "The concert ended here."
+  seat = aim.considered else return "The concert ended here."
   name = cast.name(seat)
-  if session.outlook is none {
+  if aim.outlook is none {
     "{name} had a peppermint, and couldn’t yawn."
   } else {
     "If {name} yawns…"
@@ -96,12 +94,12 @@ view Hint() {
 
 view Moves() {
   <div class="moves">
-    if session.chosen is some(seat) {
+    if aim.chosen is some(seat) {
       <button
         class="primary"
         disabled={not concerts.current.allows(:yawn(seat))}
         on.click={
-          session.yawn(seat)
+          actions.yawn(seat)
           Window.focus("seat-{seat}")
         }
       >
@@ -109,8 +107,8 @@ view Moves() {
       </button>
       <button
         class="mint"
-        disabled={not concerts.current.allows(session.mint_move(seat))}
-        on.click={session.toggle_mint(seat)}
+        disabled={not concerts.current.allows(actions.mint_move(seat))}
+        on.click={actions.toggle_mint(seat)}
       >
         {mint_label(seat)}
       </button>

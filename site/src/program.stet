@@ -1,10 +1,10 @@
 // The concert's program, which fills in row by row at the final chord.
 import icons { Icon }
+import ./actions
 import ./cast
 import ./choir { Row, row_count }
 import ./concerts
 import ./scoring { hand_in, harmony_of }
-import ./session
 import ./show
 import ./words
 
@@ -37,7 +37,7 @@ view Encore() {
   if concerts.current.longest_yawn() is some(longest) {
     <div class="longest">
       <p>{words.longest_chain(longest, concerts.current.chains[longest])}</p>
-      <button class="small" on.click={session.replay()}>
+      <button class="small" on.click={actions.replay()}>
         <Icon name={icons.play}/>"Replay"
       </button>
     </div>

@@ -1,4 +1,6 @@
 // The four risers, and the singers who stand on them.
+import ./actions
+import ./aim
 import ./cast
 import ./choir { Row, Seat, column_of, row_count, row_of, row_size }
 import ./concerts
@@ -36,7 +38,7 @@ pub view Stage() {
   >
     <div class="risers">
       for row in 0..row_count { <Riser row={Row(row)}/> }
-      <Trail hops={session.trail?.hops() else []}/>
+      <Trail hops={aim.trail?.hops() else []}/>
     </div>
     if show.scene == :replaying and concerts.current.longest_yawn() is some(longest) {
       <p class="banner">"Replay of yawn {longest + 1}"</p>
@@ -74,38 +76,26 @@ view Place(seat: Seat) {
   live is_best = session.line?.judgment.best == :yawn(seat)
   live best_note = if @is_best { ", the best choice" } else { "" }
 
-  // The move that brings the pointer here is to the point where it enters. If the page moved
-  // instead, its next move is to another.
-  var entered_at: (F64, F64)? = none
-
   <button
     id="seat-{seat}"
     class="place plain"
     class.offstage={is_left_out_of_replay(seat)}
     aria-label="{cast.name(seat)}, showing {@face}{@mint_note}{@best_note}"
     aria-describedby={if @risk >= labeled_risk { "risk-{seat}" } else { none }}
-    aria-pressed={session.spotlit == seat}
+    aria-pressed={aim.spotlit == seat}
     aria-disabled={not session.can_choose}
     tabindex={if @tab_stop == seat { 0 } else { -1 }}
     on.focus={@tab_stop = seat}
     on.keydown={handle_key(event, seat)}
-    on.click={session.press(seat)}
-    on.contextmenu.prevent={session.toggle_mint(seat)}
-    on.pointerenter={
-      if event.touch { return }
-      @entered_at = (event.client_x, event.client_y)
-      session.pointer_enters(seat)
-    }
-    on.pointermove={
-      if event.touch { return }
-      session.pointer_moves(seat, @entered_at == (event.client_x, event.client_y))
-      @entered_at = none
-    }
-    on.pointerleave={if not event.touch { session.pointer_leaves() }}
+    on.click={actions.press(seat)}
+    on.contextmenu.prevent={actions.toggle_mint(seat)}
+    on.pointerenter={aim.pointer_enters(seat, event)}
+    on.pointermove={aim.pointer_moves(seat, event)}
+    on.pointerleave={aim.pointer_leaves(event)}
   >
     <span class="shade" style.opacity={shade(@risk)}></span>
     <Singer seat={seat} face={@face} mood={mood(seat, @is_scoring)} is_scoring={@is_scoring}/>
-    if session.trail?.turn_of(seat) is some(turn) { <span class="turn">{turn}</span> }
+    if aim.trail?.turn_of(seat) is some(turn) { <span class="turn">{turn}</span> }
     if @risk >= labeled_risk { <span id="risk-{seat}" class="risk">"{@risk}%"</span> }
     if @is_best { <span class="best">"★"</span> }
   </button>
@@ -118,7 +108,7 @@ fn handle_key(event: KeyEvent, seat: Seat) {
 
   next = keys.seat_after(event.key, seat) else return
   event.prevent_default()
-  session.choose(next)
+  aim.choose(next)
   Window.focus("seat-{next}")
 }
 
@@ -128,14 +118,14 @@ fn is_left_out_of_replay(seat: Seat) -> Bool {
 }
 
 // The chance, as a percentage, that this singer catches the yawn that's being considered.
-fn risk_to(seat: Seat) -> Int { shading.risk_to(session.outlook, seat) }
+fn risk_to(seat: Seat) -> Int { shading.risk_to(aim.outlook, seat) }
 
 // Risks seldom pass a fifth, so that gets the full shade.
 fn shade(risk: Int) -> F64 { min(1.0, F64(risk) / 20.0) }
 
 fn mood(seat: Seat, is_scoring: Bool) -> Mood {
   if session.on_stage.has_mint[seat] { return :wide_awake }
-  if session.trail is some(playback) {
+  if aim.trail is some(playback) {
     if playback.is_yawning(seat) { return :yawning }
     if playback.is_waiting(seat) { return :drowsy }
   }
