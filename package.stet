@@ -7,7 +7,7 @@ limits site
   // Code that can play a copy of a game, or rebuild one from moves of its own, can see the rolls to
   // come. So can code that runs the generator itself. Views and the shading may do none of these.
   only site/src/diary, site/src/understudy may use site/src/game.Game.play
-  only site/src/diary may use site/src/game.replay
+  only site/src/diary may use site/src/game.rebuild
   only site/src/concerts may use site/src/diary.Diary.play, site/src/diary.Diary.concert
   only site/src/results may use site/src/understudy.stet
   only site/src/game, site/src/forecast may use random

@@ -31,11 +31,11 @@ const config = site.Config { base: "./" }
 // The real rolls come out only by dealing a choir or playing a move, and a move is played only to
 // rebuild a saved concert, or in the understudy's own. package.stet says which files may do those.
 claim never uses game.real_rolls except [game.Game.new, game.Game.play]
-claim never uses game.Game.play except [game.replay, understudy.conduct]
+claim never uses game.Game.play except [game.rebuild, understudy.conduct]
 
 // Nor is a move tried out in a copy of the diary.
 claim never uses diary.Diary.play except [concerts.play]
-claim never uses game.replay except [diary.Diary.concert]
+claim never uses game.rebuild except [diary.Diary.concert]
 claim never uses diary.from_text except [concerts.saved, concerts.old_diary]
 
 // The saved diary changes only by a move, so none can be played and then undone.

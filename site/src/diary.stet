@@ -2,7 +2,7 @@
 // concert is kept as its choir's number and its moves, and rebuilt by playing them again, so no
 // text can produce a game that breaks the rules.
 import json { Json }
-import ./game { ChoirNumber, Game, Move, after_move, after_moves, replay }
+import ./game { ChoirNumber, Game, Move, after_move, after_moves, rebuild }
 
 const most_entries = 200
 
@@ -39,7 +39,7 @@ pub fn Diary.numbers(self) -> List<ChoirNumber> { @entries.map(entry => entry.nu
 pub fn Diary.concert(self, number: ChoirNumber) -> Game {
   claim result == after_moves(Game(number), @moves_of(number))
 
-  replay(number, @moves_of(number))
+  rebuild(number, @moves_of(number))
 }
 
 fn Diary.moves_of(self, number: ChoirNumber) -> List<Move> {

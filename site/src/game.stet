@@ -163,7 +163,7 @@ pub fn Game.play(edit self, move: Move) -> Bool {
 }
 
 // The game that these moves lead to. Any that aren't allowed are passed over.
-pub fn replay(number: ChoirNumber, moves: [Move]) -> Game {
+pub fn rebuild(number: ChoirNumber, moves: [Move]) -> Game {
   claim result == after_moves(Game(number), moves)
 
   var game = Game(number)

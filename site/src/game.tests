@@ -21,13 +21,13 @@ test "there are three peppermints, and a die takes only one" {
 }
 
 test "a peppermint can be taken back only until the next yawn" {
-  var game = replay(1, [:give_mint(0), :yawn(19), :give_mint(1)])
+  var game = rebuild(1, [:give_mint(0), :yawn(19), :give_mint(1)])
   expect not game.play(:take_mint(0)) and not game.play(:take_mint(2))
   expect game.play(:take_mint(1)) and game.mints_left() == 2
 }
 
 test "a concert can end early, with no chain to replay" {
-  game = replay(1, [:finish, :yawn(0)])
+  game = rebuild(1, [:finish, :yawn(0)])
   expect game.is_over() and game.longest_yawn() is none
 }
 

@@ -3,7 +3,7 @@ import extra/data_table
 import widgets/dialog
 import ./address
 import ./concerts
-import ./record { Line }
+import ./record { Listing }
 import ./results
 import ./words
 
@@ -13,45 +13,48 @@ pub view History(on.close) {
     data_table.column("state", "Progress"),
     data_table.column("longest_chain", "Longest chain", width: 136, numeric: true),
     data_table.column("score", "Score", width: 88, numeric: true),
-    data_table.column("rival_score", "Understudy", width: 124, numeric: true),
+    data_table.column("understudy_score", "Understudy", width: 124, numeric: true),
     data_table.column("lead", "Lead", width: 84, numeric: true),
   ]
-  live listed = concerts.played.map(number => concerts.as_saved(number))
-  live lines = @listed.map(concert => {
-    record.line_for(concert, address.title(concert.number), results.known_rival_score(concert))
+  live played = concerts.played.map(number => concerts.as_saved(number))
+  live listings = @played.map(concert => {
+    title = address.title(concert.number)
+    record.listing_for(concert, title, results.known_understudy_score(concert))
   })
 
-  live table = data_table.table(@lines, line => "{line.number}", @columns, is_paged: false)
+  live table = data_table.table(@listings, listing => "{listing.number}", @columns, is_paged: false)
 
   task fill_in {
-    restart on @listed
+    restart on @played
 
-    for concert in copy @listed { await results.work_out_rival_score(concert) }
+    for concert in copy @played { await results.work_out_understudy_score(concert) }
   }
 
   <dialog.Dialog class="history" aria-label="Your concerts" on.close={on.close()}>
     <h2>"Your concerts"</h2>
-    if not @lines.is_empty() { <Counts lines={@lines}/> }
+    if not @listings.is_empty() { <Counts listings={@listings}/> }
     <data_table.Table
       table={@table}
       label="Concerts"
       empty="Make a singer yawn, and your first concert will be here."
       style.max-height="min(55vh, 100dvh - 184px)"
     >
-      view cell(line, field) {
+      view cell(listing, field) {
         match field {
           "title" => {
-            <a class="row-link" href="?choir={line.number}" on.click={on.close()}>{line.title}</a>
+            <a class="row-link" href="?choir={listing.number}" on.click={on.close()}>
+              {listing.title}
+            </a>
           }
-          "rival_score" | "lead" if line.lead is none => {
+          "understudy_score" | "lead" if listing.lead is none => {
             <span class="blank">
-              if line.is_over { "…" } else { "—" }
+              if listing.is_over { "…" } else { "—" }
             </span>
           }
-          "lead" if line.lead is some(lead) => {
+          "lead" if listing.lead is some(lead) => {
             <b class.ahead={lead > 0} class.behind={lead < 0}>{words.signed(F64(lead))}</b>
           }
-          else => "{@table.cell_text(line, field)}"
+          else => "{@table.cell_text(listing, field)}"
         }
       }
     </data_table.Table>
@@ -64,9 +67,9 @@ pub view History(on.close) {
   </dialog.Dialog>
 }
 
-view Counts(lines: List<Line>) {
+view Counts(listings: List<Listing>) {
   <p class="counts" role="status">
-    if record.tally(lines) is some(tally) {
+    if record.tally(listings) is some(tally) {
       "You’re "
       <b class="ahead">"ahead in {tally.ahead}"</b>
       ", "
@@ -79,7 +82,7 @@ view Counts(lines: List<Line>) {
 
       // A screen reader would otherwise read out every step.
       <span class="blank" aria-hidden="true">
-        " {lines.count(line => line.is_waiting())} to go"
+        " {listings.count(listing => listing.is_waiting())} to go"
       </span>
     }
   </p>

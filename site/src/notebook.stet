@@ -1,15 +1,10 @@
 // The notes on both concerts, as two tables.
-import fields
 import extra/data_table
 import ./look_back
 import ./notes { Notes }
 import ./results { Conductor }
 import ./session { Bookmark }
 import ./words
-
-// The cells are drawn from the line with this place in the notes.
-data Row { at: Int }
-Row is fields.Fields
 
 pub view Notebook() {
   <div id="notebook" class="notebook" tabindex="-1">
@@ -30,23 +25,22 @@ view Sheet(conductor: Conductor, notes: Notes) {
     data_table.column("best", "Best choice", numeric: true, has_data: false),
     data_table.column("passed_up", "Passed up", numeric: true, has_data: false),
   ]
-  live rows = List.filled_by(notes.lines.size, at => Row { at })
-  live table = data_table.table(@rows, row => "{row.at}", @columns)
+  live places = List.filled_by(notes.lines.size, at => Bookmark { conductor, at })
+  live table = data_table.table(@places, place => "{place.at}", @columns)
 
   <section class="notes {conductor.name}">
     <hgroup><h2>{conductor.concert_title}</h2><p>"Press a line to look back."</p></hgroup>
     <data_table.Table table={@table} label={conductor.concert_title}>
-      view cell(row, field) {
-        line = notes.lines.get(row.at) else return
+      view cell(place, field) {
+        line = notes.lines.get(place.at) else return
         match field {
           "choice" => {
-            place = Bookmark { conductor, at: row.at }
             <button
               class="row-link link"
               aria-current={session.bookmark == place}
               on.click={look_back.open(place)}
             >
-              "{row.at + 1}. {words.choice(line.choice())}"
+              "{place.at + 1}. {words.choice(line.choice())}"
             </button>
             " "
             <small>{words.details(line)}</small>

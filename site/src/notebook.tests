@@ -30,10 +30,10 @@ test "both concerts have notes, whether yours has just ended or was saved earlie
   ]
   expect totals(tab, "player") == "29 +2.4 −8.4 23 34.8"
 
-  rivals = lines(tab, "understudy")
-  expect rivals.size == 6 and totals(tab, "understudy") == "29 +27.9 +2.1 59 0.2"
-  expect rivals[0] == "1. Amara Ada and Sasha caught it. +5.5 +19 +13.5 Asha +5.7 0.2"
-  expect rivals[5] == "6. Bruno Peppermint for Basil. +4.4 ±0 −4.4 Bruno +4.4 0.0"
+  understudy_lines = lines(tab, "understudy")
+  expect understudy_lines.size == 6 and totals(tab, "understudy") == "29 +27.9 +2.1 59 0.2"
+  expect understudy_lines[0] == "1. Amara Ada and Sasha caught it. +5.5 +19 +13.5 Asha +5.7 0.2"
+  expect understudy_lines[5] == "6. Bruno Peppermint for Basil. +4.4 ±0 −4.4 Bruno +4.4 0.0"
   expect comparison(tab)
     == "The understudy passed up 34.6 fewer points. The understudy was luckier by 10.5."
 }
@@ -82,8 +82,8 @@ test "the final chord can be the best choice" {
   expect comparison(stopped)
     == "You were level on points passed up. The understudy was luckier by 14.0."
   for tab in [yawned, stopped] {
-    rivals = lines(tab, "understudy")
-    expect rivals.size == 5 and rivals[4].starts_with("5. Final chord")
+    understudy_lines = lines(tab, "understudy")
+    expect understudy_lines.size == 5 and understudy_lines[4].starts_with("5. Final chord")
   }
 }
 

@@ -1,14 +1,14 @@
 import ./cast
-import ./game { ChoirNumber, Move, replay }
+import ./game { ChoirNumber, Move, rebuild }
 import ./helpers { six_yawners, yawns }
 import ./understudy
 
 fn notes_on(number: ChoirNumber, moves: [Move]) -> Notes {
-  on(replay(number, moves)) else panic("the concert isn't over")
+  on(rebuild(number, moves)) else panic("the concert isn't over")
 }
 
 fn understudys(number: ChoirNumber) -> Notes {
-  concert = understudy.concert_beside(replay(number, [:finish])) else panic("it has no concert")
+  concert = understudy.concert_beside(rebuild(number, [:finish])) else panic("it has no concert")
   on(concert) else panic("its concert isn't over")
 }
 
@@ -73,7 +73,7 @@ test "the understudy's early final chord has a line too" {
 }
 
 test "there are no notes until the concert is over" {
-  expect on(replay(1, yawns(six_yawners[..each(0..=5)]))) is none
+  expect on(rebuild(1, yawns(six_yawners[..each(0..=5)]))) is none
 }
 
 test "any concert's notes add up, and nothing later changes a line" (
@@ -82,7 +82,7 @@ test "any concert's notes add up, and nothing later changes a line" (
   others: List<Move>,
 ) {
   set_time_limit(120s)
-  played = replay(number, moves).chains.size
+  played = rebuild(number, moves).chains.size
   notes = notes_on(number, moves + [:finish])
   expect notes.dealt * 10 + notes.forecast().units + notes.luck().units == notes.score * 10
   expect notes.lines.size == min(played + 1, 6)

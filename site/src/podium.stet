@@ -49,14 +49,17 @@ live narration: Text = match show.scene {
 
 live comparison: Text = if show.scene == :still
     and results.own_notes is some(own)
-    and results.rival_notes is some(rival) {
-  words.comparison(own, rival)
+    and results.understudy_notes is some(understudy) {
+  words.comparison(own, understudy)
 } else {
   ""
 }
 
 fn prompt() -> Text {
-  if results.rival_score is some(rival) { return words.verdict(concerts.current.score() - rival) }
+  if results.understudy_score is some(understudy) {
+    return words.verdict(concerts.current.score() - understudy)
+  }
+
   if aim.considered is some(seat) { return about(seat) }
   if aim.trail is some(trail) { words.summary(trail.chain) } else { "Choose a singer to reroll." }
 }

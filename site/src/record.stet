@@ -1,38 +1,38 @@
-// The player's record against the understudy, with a line for each concert.
+// The player's record against the understudy, with a listing for each concert.
 import fields
 import ./game { Game }
 
-pub type Line {
+pub type Listing {
   pub readonly number: Int,
   pub readonly title: Text,
   pub readonly score: Int,
-  pub readonly rival_score: Int?,
+  pub readonly understudy_score: Int?,
   pub readonly lead: Int?,
   pub readonly longest_chain: Int,
   pub readonly is_over: Bool,
   pub readonly state: Text,
 }
-  claim if @rival_score is some(rival) {
-    @is_over and @lead == @score - rival
+  claim if @understudy_score is some(understudy) {
+    @is_over and @lead == @score - understudy
   } else {
     @lead is none
   }
 
-pub Line is fields.Fields
+pub Listing is fields.Fields
 
-// `rival_score` is none if the concert is unfinished, or the score has yet to be worked out.
-pub fn line_for(concert: Game, title: Str, rival_score: Int?) -> Line {
-  proved require concert.is_over() or rival_score is none
+// `understudy_score` is none if the concert is unfinished, or the score has yet to be worked out.
+pub fn listing_for(concert: Game, title: Str, understudy_score: Int?) -> Listing {
+  proved require concert.is_over() or understudy_score is none
   claim result.number == concert.number and result.is_over == concert.is_over()
-  claim result.score == concert.score() and result.rival_score == rival_score
+  claim result.score == concert.score() and result.understudy_score == understudy_score
 
   score = concert.score()
-  Line {
+  Listing {
     number: concert.number,
     title,
     score,
-    rival_score,
-    lead: rival_score.map(rival => score - rival),
+    understudy_score,
+    lead: understudy_score.map(understudy => score - understudy),
     longest_chain: concert.chains.map(chain => chain.links.size).max() else 0,
     is_over: concert.is_over(),
     state: if concert.is_over() {
@@ -46,28 +46,29 @@ pub fn line_for(concert: Game, title: Str, rival_score: Int?) -> Line {
 pub data Tally { ahead: Int, behind: Int, level: Int, unfinished: Int }
 
 // It's none while any finished concert lacks its lead, so a part can't pass for the whole.
-pub fn tally(lines: [Line]) -> Tally? {
-  claim (result is none) == lines.any(line => line.is_over and line.rival_score is none)
+pub fn tally(listings: [Listing]) -> Tally? {
+  claim (result is none) == listings.any(it => it.is_over and it.understudy_score is none)
   claim if result is some(counts) {
-    counts.ahead == lines.count(line => line.rival_score is some(rival) and line.score > rival)
+    counts.ahead
+        == listings.count(it => it.understudy_score is some(understudy) and it.score > understudy)
       and counts.behind
-        == lines.count(line => line.rival_score is some(rival) and line.score < rival)
-      and counts.level == lines.count(line => line.rival_score == line.score)
-      and counts.unfinished == lines.count(line => not line.is_over)
+        == listings.count(it => it.understudy_score is some(understudy) and it.score < understudy)
+      and counts.level == listings.count(it => it.understudy_score == it.score)
+      and counts.unfinished == listings.count(it => not it.is_over)
   }
 
   // No concert is left out, or counted twice.
   claim if result is some(counts) {
-    counts.ahead + counts.behind + counts.level + counts.unfinished == lines.size
+    counts.ahead + counts.behind + counts.level + counts.unfinished == listings.size
   }
 
-  if lines.any(line => line.is_waiting()) { return none }
+  if listings.any(it => it.is_waiting()) { return none }
   Tally {
-    ahead: lines.count(line => line.lead is some(lead) and lead > 0),
-    behind: lines.count(line => line.lead is some(lead) and lead < 0),
-    level: lines.count(line => line.lead == 0),
-    unfinished: lines.count(line => not line.is_over),
+    ahead: listings.count(it => it.lead is some(lead) and lead > 0),
+    behind: listings.count(it => it.lead is some(lead) and lead < 0),
+    level: listings.count(it => it.lead == 0),
+    unfinished: listings.count(it => not it.is_over),
   }
 }
 
-pub fn Line.is_waiting(self) -> Bool { @is_over and @lead is none }
+pub fn Listing.is_waiting(self) -> Bool { @is_over and @lead is none }

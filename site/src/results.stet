@@ -11,29 +11,34 @@ pub table Conductor | subject: Str     | concert_title: Str {
   understudy        | "The understudy" | "The understudy’s concert"
 }
 
-live rival: Game? = understudy.concert_beside(concerts.current)
-pub live rival_score: Int? = @rival?.score()
+live understudy_concert: Game? = understudy.concert_beside(concerts.current)
+pub live understudy_score: Int? = @understudy_concert?.score()
 
 // Both are none until the player's concert is over.
 pub live own_notes: Notes? = notes.on(concerts.current)
-pub live rival_notes: Notes? = if @rival is some(concert) { notes.on(concert) } else { none }
+
+pub live understudy_notes: Notes? = if @understudy_concert is some(concert) {
+  notes.on(concert)
+} else {
+  none
+}
 
 pub fn notes_of(conductor: Conductor) -> Notes? {
-  if conductor == :player { @own_notes } else { @rival_notes }
+  if conductor == :player { @own_notes } else { @understudy_notes }
 }
 
 // The record needs the understudy's score with every finished choir. They last only until a reload,
 // so none can outlive the version of the understudy that made it.
-var rival_scores = understudy.Scores()
+var understudy_scores = understudy.Scores()
 
-// It's none until the concert is over, and `work_out_rival_score` has returned for it.
-pub fn known_rival_score(concert: Game) -> Int? { @rival_scores.beside(concert) }
+// It's none until the concert is over, and `work_out_understudy_score` has returned for it.
+pub fn known_understudy_score(concert: Game) -> Int? { @understudy_scores.beside(concert) }
 
-pub fn work_out_rival_score(concert: Game) {
-  if not concert.is_over() or known_rival_score(concert) is not none { return }
+pub fn work_out_understudy_score(concert: Game) {
+  if not concert.is_over() or known_understudy_score(concert) is not none { return }
 
   found = await score_from_worker(concert) else await score_on_this_thread(concert)
-  if found is some(score) { @rival_scores.add(score) }
+  if found is some(score) { @understudy_scores.add(score) }
 }
 
 // A worker's script comes from the server, which may be out of reach or never answer. Once a worker

@@ -10,7 +10,7 @@ pub view Review() {
   <dl class="figures">
     <div><dt>"As dealt"</dt><dd>{Game(address.number).score()}</dd></div>
     <div class="yours"><dt>"You"</dt><dd>{concerts.current.score()}</dd></div>
-    <div><dt>"The understudy"</dt><dd>{results.rival_score else 0}</dd></div>
+    <div><dt>"The understudy"</dt><dd>{results.understudy_score else 0}</dd></div>
   </dl>
   <p class="aside">
     "The understudy is a computer that conducted this choir too, without peeking at the rolls."

@@ -1,5 +1,6 @@
 // What the stage is showing, which is the open concert or a line of the notes, and whether the
 // player can act on it.
+import fields
 import ./concerts
 import ./game { mint_count, yawn_count }
 import ./notes { Line }
@@ -8,6 +9,7 @@ import ./show
 
 // A line of either concert's notes, counting from 0.
 pub data Bookmark { conductor: Conductor, at: Int }
+pub Bookmark is fields.Fields
 
 pub var bookmark: Bookmark? = none
 

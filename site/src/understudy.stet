@@ -1,4 +1,4 @@
-// A rival who conducts the same choir, so that a score has something to be measured against. It
+// A computer that conducts the same choir, so that a score has something to be measured against. It
 // sees only what a player sees, and looks just one yawn ahead.
 import ./choir { Choir, Seat, neighbors, seat_count }
 import ./forecast { estimate }
@@ -29,8 +29,8 @@ pub fn score_beside(concert: Game) -> Score? {
   claim (result is not none) == concert.is_over()
   claim if result is some(score) { score.number == concert.number }
 
-  rival = try concert_beside(concert)
-  Score { number: concert.number, points: rival.score() }
+  own = try concert_beside(concert)
+  Score { number: concert.number, points: own.score() }
 }
 
 // The scores that have been worked out so far, since each takes thousands of trials.

@@ -32,5 +32,5 @@ test "each yawn is the one that it would pick from the dice that were showing" {
 
 test "its concert is with the player's own choir" {
   number = ChoirNumber(each(1..=3))
-  expect concert_beside(game.replay(number, [:yawn(0), :finish])) == conduct(number)
+  expect concert_beside(game.rebuild(number, [:yawn(0), :finish])) == conduct(number)
 }

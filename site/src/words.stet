@@ -59,15 +59,15 @@ pub fn verdict(lead: Int) -> Text {
   "The audience has nodded off. The understudy won by {-lead}."
 }
 
-pub fn comparison(own: Notes, rival: Notes) -> Text {
-  saved = rival.passed_up() - own.passed_up()
+pub fn comparison(own: Notes, understudy: Notes) -> Text {
+  saved = understudy.passed_up() - own.passed_up()
   choices = if saved == 0.0 {
     "You were level on points passed up."
   } else {
     "{leader(saved)} passed up {saved.abs()} fewer points."
   }
 
-  luck = own.luck() - rival.luck()
+  luck = own.luck() - understudy.luck()
   if luck == 0.0 { return "{choices} You were level on luck." }
   "{choices} {leader(luck)} {if luck > 0.0 { "were" } else { "was" }} luckier by {luck.abs()}."
 }
