@@ -1,6 +1,5 @@
 import ./game { Game }
-import ./helpers { choir_of }
-import ./words
+import ./helpers { choir_of, written_by_hand }
 
 test "a choice is judged against the highest forecast" {
   judgment = judge(Game(1).choir, :yawn(7))
@@ -41,7 +40,7 @@ test "a protected singer isn't a choice, and the others' forecasts count the pep
 // Reads a forecast as a player would, from the figure on the podium.
 fn tenths_on_podium(choir: Choir, choice: Choice) -> Int {
   :yawn(seat) = choice else return 0
-  figure = words.signed(estimate(choir, seat).average_change(), places: 1)
+  figure = written_by_hand(estimate(choir, seat).average_change())
   figure.replace("±", "").replace("−", "-").replace(".", "").to_int() else panic("no figure")
 }
 

@@ -3,6 +3,7 @@
 pub const row_count = 4
 pub const row_size = 5
 pub const seat_count = row_count * row_size
+pub const mint_count = 3
 
 claim row_count == 4 and seat_count == 20
 
@@ -16,6 +17,8 @@ pub type Row = Int where 0 <= it < row_count
 pub type Faces = [Face; seat_count]
 
 pub data Choir { faces: Faces, has_mint: [Bool; seat_count] = [false; seat_count] }
+
+pub fn Choir.mints_left(self) -> Int { mint_count - @has_mint.count(it => it) }
 
 pub fn row_of(seat: Seat) -> Row {
   claim 5 * result <= seat < 5 * result + 5

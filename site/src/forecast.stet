@@ -123,12 +123,17 @@ pub fn Forecast.risk(self, seat: Seat) -> Int {
 
 pub fn Forecast.average_change(self) -> F64 { F64(@changes.sum()) / F64(@trials) }
 
-// The average change as the page writes it. An average that's halfway between two tenths is written
-// as whichever its float is nearer, so rounding it in any other way would sometimes disagree.
-pub fn Forecast.as_shown(self) -> Points {
-  Points.read(@average_change().to_fixed(1)) else panic("an average is a small number")
+fn Forecast.average_change_on(self, rolled: Face) -> F64 {
+  F64(@changes[rolled - 1] * 6) / F64(@trials)
 }
 
-pub fn Forecast.average_change_on(self, rolled: Face) -> F64 {
-  F64(@changes[rolled - 1] * 6) / F64(@trials)
+// These are the two averages as the page writes them.
+pub fn Forecast.as_shown(self) -> Points { to_tenth(@average_change()) }
+
+pub fn Forecast.as_shown_on(self, rolled: Face) -> Points { to_tenth(@average_change_on(rolled)) }
+
+// An average that's halfway between two tenths goes to whichever its float is nearer. Rounding in
+// any other way would change the notes on concerts that have already been played.
+fn to_tenth(average: F64) -> Points {
+  Points.read(average.to_fixed(1)) else panic("an average is a small number")
 }

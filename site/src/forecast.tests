@@ -1,4 +1,4 @@
-import ./helpers { choir_of }
+import ./helpers { choir_of, written_by_hand }
 import ./words
 
 test "in each set of six trials, every die rolls every number" {
@@ -53,7 +53,9 @@ test "every possible average is rounded to the tenth that the page writes" {
   for sum in -192 * trial_count..=192 * trial_count {
     changes = [sum, 0, 0, 0, 0, 0]
     forecast = Forecast { first: 0, trials: trial_count, rerolls: [0; seat_count], changes }
-    expect words.signed_points(forecast.as_shown())
-      == words.signed(forecast.average_change(), places: 1)
+    expect words.signed_points(forecast.as_shown()) == written_by_hand(forecast.average_change())
+    if sum.abs() <= 192 * trial_count / 6 {
+      expect words.signed_points(forecast.as_shown_on(1)) == written_by_hand(F64(sum) / 100.0)
+    }
   }
 }

@@ -6,7 +6,6 @@ import ./choir { Choir, Face, Faces, Seat, seat_count }
 import ./scoring
 
 pub const yawn_count = 6
-pub const mint_count = 3
 
 // A choir's number decides its opening dice and all of its rolls, so friends can try the same one.
 pub type ChoirNumber = Int where 1 <= it <= 99_999_999
@@ -64,8 +63,6 @@ pub fn Game.score(self) -> Int { scoring.total(@choir.faces) }
 
 pub fn Game.yawns_left(self) -> Int { yawn_count - @chains.size }
 
-pub fn Game.mints_left(self) -> Int { mint_count - @choir.has_mint.count(it => it) }
-
 pub fn Game.is_over(self) -> Bool {
   claim result == (@has_finished_early or @chains.size == 6)
 
@@ -82,7 +79,7 @@ pub fn Game.allows(self, move: Move) -> Bool {
   if @is_over() { return false }
   match move {
     :yawn(seat) => not @choir.has_mint[seat]
-    :give_mint(seat) => not @choir.has_mint[seat] and @mints_left() > 0
+    :give_mint(seat) => not @choir.has_mint[seat] and @choir.mints_left() > 0
     :take_mint(seat) => @choir.has_mint[seat] and not @has_eaten_mint(seat)
     :finish => true
   }

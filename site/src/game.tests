@@ -16,14 +16,14 @@ test "there are three peppermints, and a die takes only one" {
   var game = Game(1)
   expect game.play(:give_mint(0)) and not game.play(:give_mint(0))
   expect game.play(:give_mint(1)) and game.play(:give_mint(2))
-  expect game.mints_left() == 0 and not game.play(:give_mint(3))
+  expect game.choir.mints_left() == 0 and not game.play(:give_mint(3))
   expect not game.play(:yawn(0)) and game.yawns_left() == 6
 }
 
 test "a peppermint can be taken back only until the next yawn" {
   var game = rebuild(1, [:give_mint(0), :yawn(19), :give_mint(1)])
   expect not game.play(:take_mint(0)) and not game.play(:take_mint(2))
-  expect game.play(:take_mint(1)) and game.mints_left() == 2
+  expect game.play(:take_mint(1)) and game.choir.mints_left() == 2
 }
 
 test "a concert can end early, with no chain to replay" {

@@ -32,3 +32,13 @@ pub fn choir_of(digits: Str, mints: [Int] = []) -> Choir {
   for seat in mints { made.has_mint[seat] = true }
   made
 }
+
+// How an average should be written. It goes straight from the float, and shares nothing with the
+// page's own rounding.
+pub fn written_by_hand(average: F64) -> Text {
+  size = average.abs().to_fixed(1)
+  if size == "0.0" { return "±0" }
+  if average > 0.0 { "+{size}" } else { "−{size}" }
+}
+
+expect [3.0, -2.54, -0.04].map(written_by_hand) == ["+3.0", "−2.5", "±0"]

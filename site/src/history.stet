@@ -52,7 +52,7 @@ pub view History(on.close) {
             </span>
           }
           "lead" if listing.lead is some(lead) => {
-            <b class.ahead={lead > 0} class.behind={lead < 0}>{words.signed(F64(lead))}</b>
+            <b class.ahead={lead > 0} class.behind={lead < 0}>{words.signed(lead)}</b>
           }
           else => "{@table.cell_text(listing, field)}"
         }

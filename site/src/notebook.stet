@@ -46,7 +46,7 @@ view Sheet(conductor: Conductor, notes: Notes) {
             <small>{words.details(line)}</small>
           }
           "forecast" => "{words.signed_points(line.judgment.forecast)}"
-          "change" => if line.change is some(change) { {words.signed(F64(change))} } else { "—" }
+          "change" => if line.change is some(change) { {words.signed(change)} } else { "—" }
           "luck" => if line.luck is some(luck) { {words.signed_points(luck)} } else { "—" }
           "best" => "{words.rated(line.judgment.best, line.judgment.best_forecast)}"
           else => "{line.judgment.passed_up()}"

@@ -1,7 +1,7 @@
 // What the trial rolls say about a yawn, in figures.
 import ./choir { Face }
 import ./die { Die }
-import ./forecast { Forecast }
+import ./forecast { Forecast, Points }
 import ./words
 
 pub view Outlook(forecast: Forecast) {
@@ -12,19 +12,17 @@ pub view Outlook(forecast: Forecast) {
           <svg viewBox="-35 -35 70 73" role="img" aria-label="On a {face}">
             <Die face={Face(face)}/>
           </svg>
-          <Change amount={forecast.average_change_on(Face(face))}/>
+          <Change amount={forecast.as_shown_on(Face(face))}/>
         </li>
       }
     </ul>
     <p>
-      <Change amount={forecast.average_change()}/>
+      <Change amount={forecast.as_shown()}/>
       " on average, over {forecast.trials} trial rolls. Blue shows who might catch it."
     </p>
   </div>
 }
 
-view Change(amount: F64) {
-  live text = words.signed(amount, places: 1)
-
-  <b class.gain={@text.starts_with("+")} class.loss={@text.starts_with("−")}>{@text}</b>
+view Change(amount: Points) {
+  <b class.gain={amount > 0.0} class.loss={amount < 0.0}>{words.signed_points(amount)}</b>
 }

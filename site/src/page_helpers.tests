@@ -4,8 +4,7 @@ import ./choir { Choir, Seat }
 import ./diary { Diary }
 import ./forecast { estimate }
 import ./game { ChoirNumber, Move }
-import ./helpers { choir_of, six_yawners, yawns }
-import ./words
+import ./helpers { choir_of, six_yawners, written_by_hand, yawns }
 
 // `saved` is the diary's text, as an earlier visit left it. The sound is turned off, since a page
 // that makes any has to be tested in Chromium, which is slow.
@@ -134,7 +133,7 @@ pub fn expect_honest_forecast(tab: BrowserTab, shown: Choir, first: Seat) {
   expect tab.count(css(".stage .drowsy")) == sleepy.size
   expect sleepy.all(other => tab.count(css("#seat-{other} .drowsy")) == 1)
   changes = odds.changes.map(change => F64(change) / 100.0) + [F64(odds.changes.sum()) / 600.0]
-  expect tab.texts(css(".outlook b")) == changes.map(change => words.signed(change, places: 1))
+  expect tab.texts(css(".outlook b")) == changes.map(change => written_by_hand(change))
 }
 
 pub fn is_on_screen(tab: BrowserTab, selector: Str, height: Int) -> Bool {

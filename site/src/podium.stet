@@ -125,5 +125,5 @@ view Moves() {
 fn mint_label(seat: Seat) -> Str {
   if concerts.current.has_eaten_mint(seat) { return "Peppermint eaten" }
   if concerts.current.choir.has_mint[seat] { return "Take it back" }
-  if concerts.current.mints_left() == 0 { "No peppermints left" } else { "Give a peppermint" }
+  if concerts.current.choir.mints_left() == 0 { "No peppermints left" } else { "Give a peppermint" }
 }

@@ -33,7 +33,7 @@ pub fn listing_for(concert: Game, title: Str, understudy_score: Int?) -> Listing
     score,
     understudy_score,
     lead: understudy_score.map(understudy => score - understudy),
-    longest_chain: concert.chains.map(chain => chain.links.size).max() else 0,
+    longest_chain: concert.longest_yawn().map(at => concert.chains[at].links.size) else 0,
     is_over: concert.is_over(),
     state: if concert.is_over() {
       "Finished"

@@ -1,13 +1,14 @@
 // The score, and what the player has left to spend.
+import ./choir { mint_count }
 import ./concerts
 import ./die { Peppermint }
-import ./game { mint_count, yawn_count }
+import ./game { yawn_count }
 import ./scoring
 import ./session
 
 pub view Scoreboard() {
   live yawns_left = session.yawns_left
-  live mints_left = session.mints_left
+  live mints_left = session.at_rest.mints_left()
 
   // A replay turns back the dice, but not the score.
   live scored = if session.shows_program and not session.is_looking_back {

@@ -2,7 +2,7 @@
 // player can act on it.
 import fields
 import ./concerts
-import ./game { mint_count, yawn_count }
+import ./game { yawn_count }
 import ./notes { Line }
 import ./results { Conductor }
 import ./show
@@ -27,8 +27,6 @@ pub live at_rest = @line?.choir else concerts.current.choir
 pub live on_stage = show.playback?.choir() else @at_rest
 pub live can_move = show.scene == :still and not concerts.current.is_over()
 pub live can_choose = @can_move or (show.scene == :still and @is_looking_back)
-
-pub live mints_left = mint_count - @at_rest.has_mint.count(it => it)
 
 pub live yawns_left = if @bookmark is some(place) {
   yawn_count - place.at - if show.playback is none { 0 } else { 1 }

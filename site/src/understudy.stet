@@ -67,7 +67,7 @@ fn conduct(number: ChoirNumber) -> Game {
     decreases 6 - turns
 
     spec before = game
-    moves = next_moves(game.choir, game.mints_left() > 0)
+    moves = next_moves(game.choir, game.choir.mints_left() > 0)
     for made, move in moves {
       invariant after_moves(before, moves[..made]) == game
       invariant if made < moves.size {
@@ -92,7 +92,7 @@ fn conduct(number: ChoirNumber) -> Game {
 spec fn after_turns(start: Game, turns: Int) -> Game? {
   if turns <= 0 { return start }
   game = try after_turns(start, turns - 1)
-  after_moves(game, next_moves(game.choir, game.mints_left() > 0))
+  after_moves(game, next_moves(game.choir, game.choir.mints_left() > 0))
 }
 
 fn next_moves(choir: Choir, has_mints: Bool) -> List<Move> {

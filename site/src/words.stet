@@ -7,16 +7,14 @@ import ./forecast { Points }
 import ./notes { Line, Notes }
 import ./scoring
 
-// Writes a change with its sign, as in "+3", "−2.5" or "±0".
-pub fn signed(change: F64, places: Int = 0) -> Text {
-  size = change.abs().to_fixed(places)
-  if size == 0.0.to_fixed(places) { return "±0" }
-  if change > 0.0 { "+{size}" } else { "−{size}" }
-}
+// These write a change with its sign, as in "+3", "−2.5" or "±0".
+pub fn signed(change: Int) -> Text { with_sign_of(change, "{change.abs()}") }
 
-pub fn signed_points(points: Points) -> Text {
-  if points == 0.0 { return "±0" }
-  if points > 0.0 { "+{points}" } else { "−{points.abs()}" }
+pub fn signed_points(change: Points) -> Text { with_sign_of(change.units, "{change.abs()}") }
+
+fn with_sign_of(change: Int, size: Str) -> Text {
+  if change == 0 { return "±0" }
+  if change > 0 { "+{size}" } else { "−{size}" }
 }
 
 pub fn summary(chain: Chain, conductor: Str = "You") -> Text {
@@ -99,4 +97,5 @@ pub fn details(line: Line) -> Text {
 
 expect verdict(1) == "Bravo! You beat the understudy by 1."
 expect verdict(0).contains("tied") and verdict(-1).ends_with("The understudy won by 1.")
-expect [signed(3.0), signed(-2.54, places: 1), signed(-0.04, places: 1)] == ["+3", "−2.5", "±0"]
+expect [signed(3), signed(-3), signed(0)] == ["+3", "−3", "±0"]
+expect [signed_points(3.0), signed_points(-2.5), signed_points(0.0)] == ["+3.0", "−2.5", "±0"]
