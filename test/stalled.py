@@ -3,11 +3,11 @@
 
 A page test can't do this, since its workers are only simulated, and load no script.
 """
-import contextlib, functools, http.server, itertools, json, os, sys, tempfile, threading, time
+import contextlib, http.server, sys, threading, time
 
 sys.dont_write_bytecode = True
-from crash import begin, doomed_browser, wait_until_open
-from full_diary import WATCH
+from harness import FULL_COUNTS, FULL_DIARY, OPEN_RECORD
+from harness import begin, counts_seen, page_with, serve_site, watch_counts
 
 
 def yawns(*seats):
@@ -25,11 +25,7 @@ SIX = {
 SIX_FIGURES = "26 13 +13, 105 100 +5, 52 58 −6, 27 27 ±0, 31 79 −48, 23 59 −36"
 SIX_COUNTS = "You’re ahead in 2, behind in 3 and level in 1."
 
-FULL = {number: ["finish"] for number in range(200, 0, -1)}
-FULL_COUNTS = "You’re ahead in 7, behind in 187 and level in 6."
-
-OPEN = """document.querySelector('[aria-label="Your concerts"]').click()"""
-CLOSE = "document.querySelector('.history footer button').click()"
+CLOSE_RECORD = "document.querySelector('.history footer button').click()"
 COUNTS = "document.querySelector('.counts')?.textContent"
 FIGURES = """[...document.querySelectorAll('.history tr:has(a)')]
     .map(row => [...row.cells].slice(3).map(cell => cell.textContent).join(' ')).join(', ')"""
@@ -53,19 +49,11 @@ class Files(http.server.SimpleHTTPRequestHandler):
 @contextlib.contextmanager
 def stalled_page(concerts, stall="before its answer"):
     """Loads the page with these concerts saved, stalls its server, and gives both."""
-    diary = json.dumps({"entries": [{"number": n, "moves": m} for n, m in concerts.items()]})
-    files = functools.partial(Files, directory=os.environ["SITE"])
-    server = http.server.ThreadingHTTPServer(("127.0.0.1", 0), files)
+    server = serve_site(Files)
     server.stall, server.answers_late = None, threading.Event()
-    threading.Thread(target=server.serve_forever, daemon=True).start()
-
-    with tempfile.TemporaryDirectory(ignore_cleanup_errors=True) as profile:
-        with doomed_browser(profile, f"http://127.0.0.1:{server.server_port}/?choir=500") as run:
-            wait_until_open(run)
-            run(f"localStorage.concerts = '{diary}'; document.body.remove(); location.reload()")
-            wait_until_open(run)
-            server.stall = stall
-            yield run, server
+    with page_with(concerts, server) as run:
+        server.stall = stall
+        yield run, server
 
 
 def expect_counts(run, expected, seconds):
@@ -77,26 +65,26 @@ def expect_counts(run, expected, seconds):
 
 def list_six_concerts():
     with stalled_page(SIX) as (run, _):
-        run(OPEN)
+        run(OPEN_RECORD)
         expect_counts(run, SIX_COUNTS, 10)
         assert run(FIGURES) == SIX_FIGURES, run(FIGURES)
 
 
 def list_full_diary(recovers):
-    with stalled_page(FULL) as (run, server):
-        run(OPEN)
+    with stalled_page(FULL_DIARY) as (run, server):
+        run(OPEN_RECORD)
         if recovers:
             time.sleep(3)
             server.stall = None
-            run(CLOSE)
-            run(OPEN)
+            run(CLOSE_RECORD)
+            run(OPEN_RECORD)
         expect_counts(run, FULL_COUNTS, 17 if recovers else 20)
 
 
 def answer_late(stall, while_filling_in):
     """However a stall begins and ends, the page goes on drawing, and never counts backward."""
-    with stalled_page(FULL, stall) as (run, server):
-        run(WATCH)
+    with stalled_page(FULL_DIARY, stall) as (run, server):
+        watch_counts(run)
         if while_filling_in:
             while run(COUNTS).endswith(" 200 to go"):
                 time.sleep(0.05)
@@ -108,7 +96,7 @@ def answer_late(stall, while_filling_in):
         time.sleep(1)
         assert run(FIGURES) == figures
 
-        *waiting, counts = [text for text, _ in itertools.groupby(run("seen.join('|')").split("|"))]
+        *waiting, counts = counts_seen(run)
         to_go = [int(text.split()[-3]) for text in waiting]
         assert counts == FULL_COUNTS and to_go == sorted(to_go, reverse=True), (to_go, counts)
         assert len(to_go) >= 10, f"The page froze, and drew only {to_go}"
