@@ -37,7 +37,7 @@ b { margin-left: auto; color: var(--gold) }
   width: 18px;
   border-radius: 50%;
   background: var(--section-color);
-  color: #120c26;
+  color: var(--ink);
   font: 700 11px / 18px var(--font-sans);
   text-align: center;
 }

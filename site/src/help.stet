@@ -6,7 +6,7 @@ import ./keys
 
 pub view Help(on.close) {
   <dialog.Dialog class="help" aria-label="How to play" on.close={on.close()}>
-    <h2 tabindex="-1" autofocus>"How to play"</h2>
+    <h2 class="dialog-title" tabindex="-1" autofocus>"How to play"</h2>
     <p>
       "Each row scores for its best match or run, and the lit dice are the ones that count. You have six yawns to improve the choir. Choose a singer, and press them again to reroll."
     </p>

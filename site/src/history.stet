@@ -31,9 +31,10 @@ pub view History(on.close) {
   }
 
   <dialog.Dialog class="history" aria-label="Your concerts" on.close={on.close()}>
-    <h2>"Your concerts"</h2>
+    <h2 class="dialog-title">"Your concerts"</h2>
     if not @listings.is_empty() { <Counts listings={@listings}/> }
     <data_table.Table
+      class="short-cards"
       table={@table}
       label="Concerts"
       empty="Make a singer yawn, and your first concert will be here."

@@ -39,27 +39,10 @@ dd { margin: 0; font-size: 1.1rem; font-weight: 700; font-variant-numeric: tabul
   .notes :global(:is(th, td):first-child) { padding-inline: 0 }
 }
 
-/* On a phone each line is a card, and its five figures go side by side to keep it short. */
+/* A line's card has its choice, and then its five figures. */
 @media (width < 48rem) {
   .notes { padding-inline: 10px }
-
-  .notes :global(tbody tr) {
-    display: grid;
-    grid-template-columns: 5fr 4.4fr 4fr 8fr 5.6fr;
-    gap: 0 2px;
-    padding-block: 8px;
-  }
-
-  .notes :global(tr::before), .notes :global(tr::after) { content: none }
-  .notes :global(td) { display: block; padding: 0; white-space: normal }
+  .notes :global(tbody tr) { grid-template-columns: 5fr 4.4fr 4fr 8fr 5.6fr; gap: 0 2px }
+  .notes :global(td) { white-space: normal }
   .notes :global(td:first-child) { grid-column: 1 / -1 }
-
-  .notes :global(td.numeric::before) {
-    float: none;
-    display: block;
-    width: auto;
-    margin: 0;
-    font-size: 0.7rem;
-    white-space: nowrap;
-  }
 }

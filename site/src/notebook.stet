@@ -30,7 +30,7 @@ view Sheet(conductor: Conductor, notes: Notes) {
 
   <section class="notes {conductor.name}">
     <hgroup><h2>{conductor.concert_title}</h2><p>"Press a line to look back."</p></hgroup>
-    <data_table.Table table={@table} label={conductor.concert_title}>
+    <data_table.Table class="short-cards" table={@table} label={conductor.concert_title}>
       view cell(place, field) {
         line = notes.lines.get(place.at) else return
         match field {

@@ -21,8 +21,8 @@ dd { margin: 0 }
 .spent { opacity: 0.18; scale: 0.75 }
 
 .yawn-token circle { fill: var(--drowsy) }
-.yawn-token path { fill: none; stroke: #120c26; stroke-width: 2; stroke-linecap: round }
-.yawn-token ellipse { fill: #120c26 }
+.yawn-token path { fill: none; stroke: var(--ink); stroke-width: 2; stroke-linecap: round }
+.yawn-token ellipse { fill: var(--ink) }
 
 @media (width >= 560px) and (height <= 480px) {
   dt { margin: 0; font-size: 0.62rem; line-height: 1.2 }

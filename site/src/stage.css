@@ -68,7 +68,7 @@
   translate: -50% -50%;
   border-radius: 1em;
   background: var(--drowsy);
-  color: #120c26;
+  color: var(--ink);
   font-weight: 700;
   white-space: nowrap;
 }
@@ -88,7 +88,7 @@
   min-width: 1.55em;
   border-radius: 1em;
   background: var(--drowsy);
-  color: #120c26;
+  color: var(--ink);
   font: 700 max(11px, 2.4cqw) / 1.55 var(--font-sans);
   text-align: center;
 }
@@ -111,7 +111,7 @@
   width: 1.3em;
   border-radius: 50%;
   background: var(--mint);
-  color: #120c26;
+  color: var(--ink);
   font: max(13px, 3.2cqw) / 1.3 var(--font-sans);
   text-align: center;
 }

@@ -9,7 +9,7 @@
 
 path {
   fill: var(--drowsy);
-  stroke: #120c26;
+  stroke: var(--ink);
   stroke-width: 2;
   stroke-linejoin: round;
   filter: drop-shadow(0 0 5px var(--drowsy));
