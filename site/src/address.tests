@@ -1,6 +1,6 @@
 import test_tabs { BrowserTab, open_blank_tab, open_tab, role, wait }
 import ./game { Move }
-import ./page_helpers { diary_text, dice, end_early, narration, open_choir, score, start_yawn }
+import ./page_helpers { diary_text, dice, finish_after, narration, open_choir, score, start_yawn }
 
 with test_tabs
 
@@ -63,16 +63,9 @@ fn rehearse_draws(rehearsal: BrowserTab) -> List<ChoirNumber> {
   })
 }
 
-fn open_and_finish(number: Int, browser: Str = "tab") -> BrowserTab {
-  tab = open_choir(number, browser: browser)
-  end_early(tab)
-  tab.click("Skip")
-  tab
-}
-
 test "conducting another choir doesn't open one that's finished" with Random = SameSeed {} {
-  draws = rehearse_draws(open_and_finish(1, browser: "rehearsal"))
-  tab = open_and_finish(draws[0])
+  draws = rehearse_draws(finish_after(1, [], browser: "rehearsal"))
+  tab = finish_after(draws[0], [])
   tab.click("Conduct another")
   expect narration(tab) == "Choose a singer to reroll."
   expect tab.address() == "/?choir={draws[1]}"

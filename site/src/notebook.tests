@@ -2,7 +2,7 @@ import test_tabs { BrowserTab, css, wait }
 import ./choir { Seat }
 import ./helpers { six_yawners }
 import ./page_helpers {
-  average, end_early, narration, open_choir, open_choir_one, open_finished_choir_one,
+  average, end_early, finish_after, narration, open_choir, open_choir_one, open_finished_choir_one,
   play_to_last_yawn, play_yawns, seat,
 }
 
@@ -61,22 +61,15 @@ test "a peppermint that was taken back isn't noted, and one before the final cho
   expect totals(tab, "player") == "28 +4.9 −10.9 22 8.4"
 }
 
-fn finish_after(number: Int, seats: [Seat]) -> BrowserTab {
-  tab = open_choir(number, browser: "after {seats.size}")
-  play_yawns(tab, seats)
-  end_early(tab)
-  tab.click("Skip")
-  tab
-}
-
 test "of two singers who tie, the best is the one who yawned, or else the first" {
   first = lines(finish_after(8, [19]), "player")[0]
   expect first.starts_with("1. Bram") and first.ends_with("Bram +7.2 0.0")
-  expect lines(finish_after(8, []), "player") == ["1. Final chord ±0 — — Asha +7.2 7.2"]
+  stopped = finish_after(8, [], browser: "other")
+  expect lines(stopped, "player") == ["1. Final chord ±0 — — Asha +7.2 7.2"]
 }
 
 test "the final chord can be the best choice" {
-  (yawned, stopped) = (finish_after(28, [15]), finish_after(28, []))
+  (yawned, stopped) = (finish_after(28, [15]), finish_after(28, [], browser: "other"))
   expect lines(yawned, "player")[0].ends_with("−1.2 −20 −18.8 Final chord ±0 1.2")
   expect lines(stopped, "player") == ["1. Final chord ±0 — — Final chord ±0 0.0"]
   expect comparison(stopped)

@@ -108,6 +108,15 @@ pub fn play_yawns(tab: BrowserTab, seats: [Seat]) {
   }
 }
 
+// Opens a choir, makes these singers yawn, sings the final chord early and skips the show.
+pub fn finish_after(number: Int, seats: [Seat], browser: Str = "tab") -> BrowserTab {
+  tab = open_choir(number, browser: browser)
+  play_yawns(tab, seats)
+  end_early(tab)
+  tab.click("Skip")
+  tab
+}
+
 // Plays choir 1's concert, and returns as its last yawn begins.
 pub fn play_to_last_yawn(tab: BrowserTab) {
   play_yawns(tab, six_yawners[..5])
@@ -141,6 +150,7 @@ pub fn is_on_screen(tab: BrowserTab, selector: Str, height: Int) -> Bool {
   box.y >= 0.0 and box.y + box.height <= F64(height)
 }
 
+// A part that's beside the window isn't in view either, so the page mustn't be wider than that.
 pub fn expect_in_view(tab: BrowserTab, selectors: [Str], height: Int) {
   expect selectors.filter(selector => not is_on_screen(tab, selector, height)).is_empty()
   expect not tab.overflows_horizontally(css("html"))
